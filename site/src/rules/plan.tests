@@ -1,0 +1,30 @@
+fn allowed(shed: Shed, field: Field) -> List<Heater> {
+  Heater.all.filter(heater => Plan(Shed { ..shed, heater }, field).heater == heater)
+}
+
+test "63 amps, less five 6 amp hookups and the lights, leaves 7,440 watts" {
+  expect budget(Shed {}, Field {}).spare() == 7440
+  expect allowed(Shed {}, Field {})
+    == [:immersion_3, :immersion_6, :heat_pump, :instant_7, :gas_boiler, :gas_instant]
+}
+
+test "the cold tank's pump can be what tips a heater over" {
+  shed = Shed { heater: :instant_7 }
+  expect Plan(shed, Field {}).heater == some(:instant_7)
+  expect Plan(Shed { ..shed, cold_tank: :small }, Field {}).heater is none
+}
+
+test "five 10 amp hookups leave too little even for a 3 kW immersion" {
+  expect allowed(Shed {}, Field { hookup: :amps_10 }) == [:heat_pump, :gas_boiler, :gas_instant]
+}
+
+test "gas heaters need a little power, so they go too once the hookups take it all" {
+  expect allowed(Shed {}, Field { cable: :amps_50, hookup: :amps_10 }).is_empty()
+  expect allowed(Shed {}, Field { hookup: :amps_16 }).is_empty()
+}
+
+test "only a heater that's fitted and isn't instant has a hot tank" {
+  expect Plan(Shed {}, Field {}).hot_tank() == some(:medium)
+  expect Plan(Shed { heater: :gas_instant }, Field {}).hot_tank() is none
+  expect Plan(Shed { heater: :immersion_9 }, Field {}).hot_tank() is none
+}
