@@ -1,0 +1,133 @@
+// The people on the site, and the round that each of them makes.
+import ./choices { Field, pitches }
+import ./clock { ticks_a_minute }
+import ./equipment { Timer }
+
+// `rises` is how far through the morning's arrivals they come, in percent, and `minutes` is how
+// long they'd like under the shower.
+data Person { name: Text, rises: Int, minutes: Int }
+
+fn person(name: Str, rises: Int, minutes: Int) -> Person { Person { name, rises, minutes } }
+
+// Each row adds one person to every pitch. They're the same people every time, so that only the
+// farmer's choices change the morning.
+const people: List<Person> = [
+  person("Alun", 0, 5), person("Bethan", 28, 7), person("Carys", 50, 6), person("Dai", 38, 4),
+  person("Elin", 72, 8), person("Ffion", 22, 8), person("Gethin", 44, 5), person("Huw", 62, 6),
+  person("Imran", 10, 6), person("Jo", 100, 5), person("Kit", 34, 4), person("Lowri", 56, 9),
+  person("Mali", 80, 7), person("Nia", 47, 6), person("Owen", 66, 5), person("Priya", 53, 7),
+  person("Rhys", 16, 5), person("Seren", 41, 10), person("Tom", 31, 4), person("Una", 90, 7),
+  person("Vic", 59, 6), person("Wyn", 36, 5), person("Yasmin", 69, 8), person("Zac", 25, 4),
+  person("Anwen", 85, 7), person("Bryn", 76, 5), person("Cai", 49, 6), person("Dilys", 6, 7),
+  person("Efa", 43, 9), person("Fred", 64, 4),
+]
+
+// Everybody showers. The first person from each pitch then has breakfast, and washes up after it.
+pub type Stage =
+  | in_tent
+  | queueing
+  | undressing
+  | showering
+  | dressing
+  | at_breakfast
+  | queueing_for_sink
+  | washing_up
+  | finished
+
+pub data Camper {
+  id: Int,
+  stage: Stage = :in_tent,
+  // The tick at which that stage began.
+  since: Int = 0,
+  // Which cubicle or sink they're at, if they're at one.
+  place: Int = 0,
+  // The ticks that they've spent in the queue for a shower.
+  waited: Int = 0,
+  // The millilitres that they've drawn, in the shower and at the sink.
+  water: Int = 0,
+  shower: Shower? = none,
+}
+
+// A shower is judged by its worst moment.
+pub data Shower { began: Int, coldest: Int, lowest_pressure: Int, lukewarm_at: Int? = none }
+
+pub const lukewarm_below = 370
+pub const cold_below = 280
+pub const weak_below = 50
+
+pub fn Camper.name(self) -> Text { people[@id].name }
+
+// Pitches are numbered from 1.
+pub fn Camper.pitch(self) -> Int { @id % pitches + 1 }
+
+pub fn Camper.is_in_cubicle(self) -> Bool { @stage is :undressing | :showering | :dressing }
+
+// A camper is served once they've had their shower and left the cubicle.
+pub fn Camper.is_served(self) -> Bool {
+  @stage is :at_breakfast | :queueing_for_sink | :washing_up | :finished
+}
+
+pub fn Camper.is_cut_short(self, timer: Timer) -> Bool {
+  @shower_minutes(timer) < people[@id].minutes
+}
+
+fn Camper.shower_minutes(self, timer: Timer) -> Int {
+  wished = people[@id].minutes
+  min(wished, timer.minutes else wished)
+}
+
+fn Camper.arrival(self, field: Field) -> Int {
+  (field.pace.start * 100 + field.pace.minutes * people[@id].rises) * ticks_a_minute / 100
+}
+
+// The stage that the clock has brought them to. Only a free place gets anyone out of a queue.
+pub fn Camper.next_stage(self, tick: Int, field: Field, timer: Timer, has_sink: Bool) -> Stage {
+  minutes = (tick - @since) / ticks_a_minute
+  match @stage {
+    :in_tent if tick >= @arrival(field) => :queueing
+    :undressing if minutes >= 1 => :showering
+    :showering if minutes >= @shower_minutes(timer) => :dressing
+    :dressing if minutes >= 3 => if has_sink and @id < pitches { :at_breakfast } else { :finished }
+    :at_breakfast if minutes >= 20 => :queueing_for_sink
+    :washing_up if minutes >= 4 => :finished
+    else => @stage
+  }
+}
+
+pub fn Camper.feel_shower(edit self, tick: Int, temperature: Int, pressure: Int) {
+  so_far = @shower else Shower { began: tick, coldest: temperature, lowest_pressure: pressure }
+  @shower = Shower {
+    began: so_far.began,
+    coldest: min(so_far.coldest, temperature),
+    lowest_pressure: min(so_far.lowest_pressure, pressure),
+    lukewarm_at: if so_far.lukewarm_at is none and temperature < lukewarm_below {
+      tick
+    } else {
+      so_far.lukewarm_at
+    },
+  }
+}
+
+pub data Headcount { served: Int, in_cubicles: Int, queueing: Int, in_tents: Int }
+
+pub fn Headcount.still_waiting(self) -> Int { @in_cubicles + @queueing + @in_tents }
+
+pub fn headcount(campers: [Camper]) -> Headcount {
+  // Every camper is counted once, as served or still waiting.
+  claim result.served + result.in_cubicles + result.queueing + result.in_tents == campers.size
+  claim result.served == campers.count(camper => camper.is_served())
+  claim result.queueing == campers.count(camper => camper.stage == :queueing)
+  claim result.in_tents == campers.count(camper => camper.stage == :in_tent)
+
+  var count = Headcount { served: 0, in_cubicles: 0, queueing: 0, in_tents: 0 }
+  for camper in campers {
+    match camper.stage {
+      :in_tent => count.in_tents += 1
+      :queueing => count.queueing += 1
+      :undressing | :showering | :dressing => count.in_cubicles += 1
+      :at_breakfast | :queueing_for_sink | :washing_up | :finished => count.served += 1
+    }
+  }
+
+  count
+}
