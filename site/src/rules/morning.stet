@@ -1,0 +1,165 @@
+// The site at one moment of the morning, and the step to the next.
+import ./campers { Camper, Headcount, Stage, headcount }
+import ./choices { pitches }
+import ./clock { last_tick, per_tick }
+import ./equipment { tap_flow }
+import ./heat { HotWater }
+import ./plan { Plan }
+import ./pressure
+import ./water { Water }
+
+pub type Morning {
+  pub readonly plan: Plan,
+  pub readonly campers: List<Camper>,
+  pub readonly water: Water,
+  pub readonly hot_water: HotWater,
+  pub readonly tick: Int = 0,
+  pub readonly pressure: Int = pressure.standing_pressure,
+  // What's coming out of the mixing valve, if anything is.
+  pub readonly temperature: Int? = none,
+}
+  // Everybody on a full site is here, and just once.
+  claim @campers.size == pitches * @plan.field.party
+  claim every at, camper in @campers { camper.id == at }
+  // What the campers have had between them is what the pipe gave, plus the fall in the tank.
+  claim @campers.sum(camper => camper.water) == @water.supplied + @water.capacity - @water.stored
+  claim @water.capacity == @plan.shed.cold_tank.litres * 1000
+  // The books aren't balanced by making up water that the pipe could never have carried.
+  claim @water.supplied * 6 <= @tick * @plan.field.pipe_flow * 1000
+
+pub fn Morning.new(plan: Plan) -> Morning {
+  claim identical(result.plan, plan) and result.tick == 0
+
+  Morning {
+    plan,
+    campers: List.filled_by(pitches * plan.field.party, id => Camper { id }),
+    water: Water(plan.shed.cold_tank.litres * 1000),
+    hot_water: HotWater(plan),
+  }
+}
+
+pub fn Morning.headcount(self) -> Headcount {
+  claim result.served + result.still_waiting() == pitches * @plan.field.party
+
+  headcount(@campers)
+}
+
+pub fn Morning.is_over(self) -> Bool { @tick >= last_tick }
+
+// Every moment from seven o'clock to ten, so that a moment's position is its tick.
+pub fn record(plan: Plan) -> List<Morning> {
+  var morning = Morning(plan)
+  var moments: List<Morning> = [morning]
+  while not morning.is_over() {
+    morning.advance()
+    moments.push(morning)
+  }
+
+  moments
+}
+
+pub fn Morning.advance(edit self) {
+  claim @tick == old @tick + 1 and identical(@plan, old @plan)
+
+  // Nobody who has been served is put back to wait, and counted again.
+  claim every at, before in old @campers {
+    if before.is_served() { @campers[at].is_served() }
+  }
+
+  @tick += 1
+  move_on(edit @campers, @tick, @plan)
+  for cubicle in 0..@plan.shed.cubicles { fill_cubicle(edit @campers, cubicle, @tick) }
+  for bowl in 0..@plan.shed.sink.bowls { fill_sink(edit @campers, bowl, @tick) }
+
+  pipe = per_tick(@plan.field.pipe_flow)
+  @water.begin_tick(pipe)
+  wide_open = if @plan.shed.has_pump() { per_tick(pressure.pump_flow) } else { pipe }
+  wanted = @campers.sum(camper => rated_flow(camper.stage, @plan))
+  flow = pressure.flow(wanted, wide_open, @water.available())
+  blended = pour(edit @campers, edit @water, flow.share, @plan)
+  @water.end_tick()
+
+  @pressure = flow.pressure
+  @temperature = @hot_water.run(blended)
+  if @temperature is some(temperature) { feel(edit @campers, @tick, temperature, @pressure) }
+}
+
+// These are the same people, with the same water to their names, and none has lost their shower.
+spec fn are_carried_over(now: [Camper], before: [Camper]) -> Bool {
+  now.size == before.size
+    and now.sum(camper => camper.water) == before.sum(camper => camper.water)
+    and every at, was in before {
+      now[at].id == was.id and (now[at].is_served() or not was.is_served())
+    }
+}
+
+fn move_on(edit campers: List<Camper>, tick: Int, plan: Plan) {
+  claim are_carried_over(campers, old campers)
+
+  for edit camper in campers {
+    if camper.stage == :queueing { camper.waited += 1 }
+    stage = camper.next_stage(tick, plan.field, plan.shed.timer, plan.shed.sink.bowls > 0)
+    if stage != camper.stage { (camper.stage, camper.since) = (stage, tick) }
+  }
+}
+
+fn fill_cubicle(edit campers: List<Camper>, cubicle: Int, tick: Int) {
+  claim are_carried_over(campers, old campers)
+
+  if campers.any(camper => camper.is_in_cubicle() and camper.place == cubicle) { return }
+  at = first_in_line(campers, :queueing) else return
+  campers[at] = Camper { ..campers[at], stage: :undressing, since: tick, place: cubicle }
+}
+
+fn fill_sink(edit campers: List<Camper>, bowl: Int, tick: Int) {
+  claim are_carried_over(campers, old campers)
+
+  if campers.any(camper => camper.stage == :washing_up and camper.place == bowl) { return }
+  at = first_in_line(campers, :queueing_for_sink) else return
+  campers[at] = Camper { ..campers[at], stage: :washing_up, since: tick, place: bowl }
+}
+
+fn first_in_line(campers: [Camper], queue: Stage) -> Int? {
+  claim if result is some(at) { 0 <= at < campers.size and campers[at].stage == queue }
+
+  var first: Int? = none
+  for at, camper in campers {
+    if camper.stage != queue { continue }
+    if first is some(ahead) and campers[ahead].since <= camper.since { continue }
+    first = at
+  }
+
+  first
+}
+
+// The millilitres a tick that someone would draw at full pressure.
+fn rated_flow(stage: Stage, plan: Plan) -> Int {
+  match stage {
+    :showering => per_tick(plan.shed.head.flow)
+    :washing_up => per_tick(tap_flow)
+    else => 0
+  }
+}
+
+// Gives each open outlet its share, and returns how much of that came through the mixing valve.
+fn pour(edit campers: List<Camper>, edit water: Water, share: Int, plan: Plan) -> Int {
+  claim water.supplied + water.in_pipe == old water.supplied + old water.in_pipe
+
+  var blended = 0
+  for edit camper in campers {
+    if camper.stage is not :showering | :washing_up { continue }
+    poured = water.draw(rated_flow(camper.stage, plan) * share / 1000)
+    camper.water += poured
+    if camper.stage == :showering or plan.shed.sink.is_hot { blended += poured }
+  }
+
+  blended
+}
+
+fn feel(edit campers: List<Camper>, tick: Int, temperature: Int, bar: Int) {
+  claim are_carried_over(campers, old campers)
+
+  for edit camper in campers {
+    if camper.stage == :showering { camper.feel_shower(tick, temperature, bar) }
+  }
+}
