@@ -71,6 +71,11 @@ pub fn Camper.is_cut_short(self, timer: Timer) -> Bool {
   @shower_minutes(timer) < people[@id].minutes
 }
 
+// The timer gives them less than half of what they'd like.
+pub fn Camper.is_rushed(self, timer: Timer) -> Bool {
+  @shower_minutes(timer) * 2 < people[@id].minutes
+}
+
 fn Camper.shower_minutes(self, timer: Timer) -> Int {
   wished = people[@id].minutes
   min(wished, timer.minutes else wished)

@@ -1,0 +1,87 @@
+// How a morning went, as the campers would tell it.
+import ./campers { Camper, Headcount, cold_below, lukewarm_below, weak_below }
+import ./clock { ticks_a_minute }
+import ./equipment { Timer }
+import ./morning { Morning }
+import ./plan { Plan }
+
+pub const patience_minutes = 10
+
+// `weight` is how much a complaint counts when two sheds are compared.
+pub table Complaint | label: Str             | weight: Int {
+  unserved          | "still waiting at ten" | 6
+  cold              | "cold"                 | 3
+  lukewarm          | "lukewarm"             | 2
+  weak              | "weak"                 | 1
+  long_wait         | "long wait"            | 1
+  rushed            | "rushed"               | 1
+}
+
+// What a camper would have to say at the end of the morning.
+pub fn complaints(camper: Camper, timer: Timer) -> List<Complaint> {
+  var found = List<Complaint>()
+  if not camper.is_served() { found.push(:unserved) }
+  if camper.shower is some(shower) {
+    if shower.coldest < cold_below {
+      found.push(:cold)
+    } else if shower.coldest < lukewarm_below {
+      found.push(:lukewarm)
+    }
+
+    if shower.lowest_pressure < weak_below { found.push(:weak) }
+    if camper.is_rushed(timer) { found.push(:rushed) }
+  }
+
+  if camper.waited > patience_minutes * ticks_a_minute { found.push(:long_wait) }
+
+  found
+}
+
+pub data Lukewarm { tick: Int, name: Text }
+
+pub data Outcome {
+  headcount: Headcount,
+  // The campers who have no complaint at all.
+  happy: Int,
+  complaints: List<Complaint>,
+  first_lukewarm: Lukewarm?,
+  // In ticks.
+  longest_wait: Int,
+  // This is the lowest that anyone met in a shower.
+  lowest_pressure: Int?,
+  cut_short: Int,
+}
+
+pub fn outcome(end: Morning) -> Outcome {
+  timer = end.plan.shed.timer
+  Outcome {
+    headcount: end.headcount(),
+    happy: end.campers.count(camper => complaints(camper, timer).is_empty()),
+    complaints: end.campers.flat_map(camper => complaints(camper, timer)),
+    first_lukewarm: first_lukewarm(end.campers),
+    longest_wait: end.campers.map(camper => camper.waited).max() else 0,
+    lowest_pressure: end.campers.filter_map(camper => camper.shower?.lowest_pressure).min(),
+    cut_short: end.campers.count(
+      camper => camper.shower is not none and camper.is_cut_short(timer)
+    ),
+  }
+}
+
+// Runs a morning without keeping its moments.
+pub fn try_out(plan: Plan) -> Outcome {
+  var morning = Morning(plan)
+  while not morning.is_over() { morning.advance() }
+  outcome(morning)
+}
+
+fn first_lukewarm(campers: [Camper]) -> Lukewarm? {
+  tick = try campers.filter_map(camper => camper.shower?.lukewarm_at).min()
+  unlucky = try campers.first_where(camper => camper.shower?.lukewarm_at == tick)
+  Lukewarm { tick, name: unlucky.name() }
+}
+
+pub fn Outcome.count(self, complaint: Complaint) -> Int {
+  @complaints.count(made => made == complaint)
+}
+
+pub fn Outcome.grumbling(self) -> Int { @complaints.sum(complaint => complaint.weight) }
