@@ -47,7 +47,8 @@ pub fn HotWater.run(edit self, millilitres: Int) -> Int? {
     given = min(wanted, @heat_a_tick)
     @is_heating = given > 0
   } else {
-    given = draw_off(edit @layers, @hot_part(millilitres, wanted), @layer_size)
+    (part, whole) = @part_of_a_layer(millilitres, wanted)
+    given = draw_off(edit @layers, part, whole)
     @is_heating = warm(edit @layers, @heat_a_tick, joules(@layer_size, thermostat - @mains)) > 0
   }
 
@@ -55,22 +56,23 @@ pub fn HotWater.run(edit self, millilitres: Int) -> Int? {
   if millilitres > 0 { @mains + rise(millilitres, given) } else { none }
 }
 
-// How much of the blend has to come from the tank. That's all of it once the top has cooled.
-fn HotWater.hot_part(self, millilitres: Int, wanted: Int) -> Int {
+// The fraction of a layer that leaves the tank. While the top is hot, that's just enough to carry
+// the heat that's wanted. Once it has cooled, the valve takes all its water from the tank.
+fn HotWater.part_of_a_layer(self, millilitres: Int, wanted: Int) -> (Int, Int) {
   top = @layers[layer_count - 1]
-  if top == 0 { millilitres } else { min(millilitres, wanted * @layer_size / top) }
+  if top * millilitres > wanted * @layer_size { (wanted, top) } else { (millilitres, @layer_size) }
 }
 
 // Cold comes in at the bottom and pushes each layer up. Returns the heat that left at the top.
-fn draw_off(edit layers: List<Int>, millilitres: Int, layer_size: Int) -> Int {
-  require 0 <= millilitres <= layer_size
+fn draw_off(edit layers: List<Int>, part: Int, whole: Int) -> Int {
+  require 0 <= part <= whole
   claim layers.sum() == old layers.sum() - result
 
   var from_below = 0
   for at in 0..layers.size {
     invariant layers.size == old layers.size and layers.sum() + from_below == old layers.sum()
 
-    leaving = layers[at] * millilitres / layer_size
+    leaving = layers[at] * part / whole
     layers[at] += from_below - leaving
     from_below = leaving
   }
