@@ -53,11 +53,23 @@ pub data Shed {
 pub fn Shed.has_pump(self) -> Bool { @cold_tank != :no_tank }
 
 pub data Field {
-  pipe_flow: PipeFlow = 12,
+  pipe_flow: PipeFlow = 14,
   cable: Cable = :amps_63,
   hookups: Hookups = 5,
   hookup: Hookup = :amps_6,
   party: Party = 4,
   season: Season = :summer,
   pace: Pace = :busy,
+}
+
+pub type Pence = Int where 0 <= it <= 9999, "Give a whole number of pence, up to 9999."
+pub type Percent = Int where 0 <= it <= 200, "Give a whole number from 0 to 200."
+
+// Electricity and LPG are priced by the kWh, and water by the cubic metre. `evening` is the water
+// that's used in the rest of the day, as a percentage of the morning's.
+pub data Tariff {
+  electricity: Pence = 27,
+  lpg: Pence = 15,
+  water: Pence = 210,
+  evening: Percent = 50,
 }

@@ -51,11 +51,12 @@ pub table ColdTank | litres: Int | price: Int {
   large            | 500         | 260
 }
 
+// `price` is for each bowl.
 pub table Sink | label: Str | bowls: Int | is_hot: Bool | price: Int {
   no_sink      | "None"     | 0          | false        | 0
   cold         | "Cold tap" | 1          | false        | 140
   single       | "Hot tap"  | 1          | true         | 190
-  double       | "Two, hot" | 2          | true         | 340
+  double       | "Two, hot" | 2          | true         | 190
 }
 
 // This is each tap's flow, in litres a minute.

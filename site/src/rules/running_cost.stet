@@ -1,0 +1,58 @@
+// What a day with a full site costs to run.
+import ./choices { Tariff }
+import ./equipment { Heater, lights_load, pump_load }
+import ./morning { Morning }
+
+const lit_hours = 6
+
+// The pump runs for as long as it would take to move the day's water at this many litres a minute.
+const usual_pump_flow = 15
+
+pub type Meter = water | electricity | lpg
+
+// `used` is in litres or watt-hours, each of which is a thousandth of the unit that's priced.
+pub data Charge { label: Text, meter: Meter, used: Int, pence: Int }
+
+// `end` is the site at ten o'clock. Heat is charged as it's used, since all of it has to be put
+// back in the tank before the next morning.
+pub fn daily_charges(end: Morning, tariff: Tariff) -> List<Charge> {
+  litres = rounded(end.water.drawn * (100 + tariff.evening), 100 * 1000)
+  heat = rounded(end.hot_water.delivered * (100 + tariff.evening), 100 * 3600)
+
+  var charges: List<Charge> = [charge("Water", :water, litres, tariff)]
+  if end.plan.heater is some(heater) {
+    charges.push(heating("Heating the water", heater, heat, tariff))
+    if end.plan.hot_tank() is some(tank) {
+      charges.push(heating("Keeping the tank hot", heater, tank.daily_loss, tariff))
+    }
+  }
+
+  if end.plan.shed.has_pump() {
+    charges.push(
+      charge("Pump", :electricity, rounded(litres * pump_load, usual_pump_flow * 60), tariff)
+    )
+  }
+
+  charges.push(charge("Lights and fan", :electricity, lights_load * lit_hours, tariff))
+
+  charges
+}
+
+pub fn total_pence(charges: [Charge]) -> Int { charges.sum(line => line.pence) }
+
+fn heating(label: Str, heater: Heater, watt_hours: Int, tariff: Tariff) -> Charge {
+  meter: Meter = if heater.burns_gas() { :lpg } else { :electricity }
+  charge(label, meter, rounded(watt_hours * 100, heater.efficiency), tariff)
+}
+
+fn charge(label: Str, meter: Meter, used: Int, tariff: Tariff) -> Charge {
+  rate = match meter {
+    :water => tariff.water
+    :electricity => tariff.electricity
+    :lpg => tariff.lpg
+  }
+
+  Charge { label, meter, used, pence: rounded(used * rate, 1000) }
+}
+
+fn rounded(amount: Int, divisor: Int) -> Int { (amount + divisor / 2) / divisor }

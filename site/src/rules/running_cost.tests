@@ -1,0 +1,42 @@
+import ./choices { Field, Shed }
+import ./morning { record }
+import ./clock { last_tick }
+import ./plan { Plan }
+
+// Five campers draw 300 litres here, and raising that by 25 degrees takes 8,721 Wh. With half as
+// much again in the evening, that's 450 litres and 13,081 Wh.
+fn charges(shed: Shed, tariff: Tariff = Tariff {}) -> List<(Text, Int, Int)> {
+  plan = Plan(Shed { ..shed, head: :eco }, Field { party: 1, pipe_flow: 30, pace: :lazy })
+  daily_charges(record(plan)[last_tick], tariff).map(line => (line.label, line.used, line.pence))
+}
+
+test "an immersion pays for all its heat as electricity, and for what the tank leaks" {
+  expect charges(Shed {}) == [
+    ("Water", 450, 95),
+    ("Heating the water", 13_081, 353),
+    ("Keeping the tank hot", 1500, 41),
+    ("Lights and fan", 900, 24),
+  ]
+}
+
+test "a heat pump gets 2.8 times what it pays for, and a pump adds a line" {
+  expect charges(Shed { heater: :heat_pump, cold_tank: :small }) == [
+    ("Water", 450, 95),
+    ("Heating the water", 4672, 126),
+    ("Keeping the tank hot", 536, 14),
+    ("Pump", 225, 6),
+    ("Lights and fan", 900, 24),
+  ]
+}
+
+// Without the sink it's 180 litres, or 5,233 Wh, which is 82% of the gas.
+test "an instant gas heater pays the price of LPG, and has no tank to keep hot" {
+  expect charges(
+    Shed { heater: :gas_instant, cubicles: 1, sink: :no_sink },
+    Tariff { water: 0, evening: 0, lpg: 10 },
+  ) == [("Water", 180, 0), ("Heating the water", 6382, 64), ("Lights and fan", 900, 24)]
+}
+
+test "a heater that's ruled out costs nothing" {
+  expect charges(Shed { heater: :immersion_9 }) == [("Water", 450, 95), ("Lights and fan", 900, 24)]
+}

@@ -1,0 +1,48 @@
+import ./choices { Field, Shed }
+
+fn lines(shed: Shed) -> List<Text> {
+  equipment_list(Plan(shed, Field {})).map(item => "{item.quantity} {item.name} {item.price()}")
+}
+
+test "a shed with everything lists everything, with a head and a timer for each cubicle" {
+  shed = Shed {
+    cubicles: 3,
+    head: :eco,
+    timer: :five,
+    heater: :heat_pump,
+    cold_tank: :medium,
+    sink: :double,
+  }
+
+  expect lines(shed) == [
+    "3 Shower cubicle 1140",
+    "3 Eco shower head 135",
+    "3 Shower timer 285",
+    "1 Heat pump 1900",
+    "1 Hot tank 590",
+    "1 Mixing valve 120",
+    "1 Cold tank 160",
+    "1 Booster pump 290",
+    "2 Washing-up sink 380",
+    "1 Lights and fan 140",
+  ]
+  expect total_price(Plan(shed, Field {})) == 5140
+}
+
+test "an instant heater needs no tank" {
+  expect lines(Shed { cubicles: 1, heater: :instant_7, sink: :no_sink }) == [
+    "1 Shower cubicle 380",
+    "1 Standard shower head 30",
+    "1 7.2 kW instant 220",
+    "1 Mixing valve 120",
+    "1 Lights and fan 140",
+  ]
+}
+
+test "a heater is on the list just when the cable can carry it" (shed: Shed, field: Field) {
+  built = Plan(shed, field)
+  for heater in Heater.all {
+    is_listed = equipment_list(built).any(item => item.name == heater.label)
+    expect is_listed == (heater == shed.heater and built.budget().allows(heater))
+  }
+}
