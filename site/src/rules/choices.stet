@@ -73,3 +73,5 @@ pub data Tariff {
   water: Pence = 210,
   evening: Percent = 50,
 }
+
+pub data Choices { shed: Shed = Shed {}, field: Field = Field {}, tariff: Tariff = Tariff {} }

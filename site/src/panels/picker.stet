@@ -1,0 +1,34 @@
+// A row of radio buttons, drawn as tiles.
+
+pub data Option<T> { value: T, label: Text, hint: Text = "" }
+
+pub view Picker<T: Equal + Owned + Copy>(
+  name: HtmlName,
+  title: Str,
+  options: List<Option<T>>,
+  chosen: T,
+  on.pick: T,
+  note: Str = "",
+  is_disabled: Bool = false,
+) {
+  <fieldset class="picker" disabled={is_disabled}>
+    <legend>
+      {title} if not note.is_empty() { <small>{note}</small> }
+    </legend>
+    <div class="tiles">
+      for at, option in options key at {
+        <label class="tile">
+          <input
+            type="radio"
+            name={name}
+            aria-label="{title}: {option.label}"
+            checked={option.value == chosen}
+            on.change={on.pick(option.value)}
+          />
+          <span>{option.label}</span>
+          if not option.hint.is_empty() { <small>{option.hint}</small> }
+        </label>
+      }
+    </div>
+  </fieldset>
+}

@@ -1,0 +1,23 @@
+// How amounts are written on the page.
+import ./rules/clock { ticks_a_minute }
+import ./rules/plan { volts }
+
+pub fn pounds(amount: Int) -> Text { "£{amount.with_commas()}" }
+
+pub fn pounds_and_pence(pence: Int) -> Text { "{pounds(pence / 100)}.{(pence % 100).zero_pad(2)}" }
+
+pub fn amps(watts: Int) -> Text { "{(F64(watts) / F64(volts)).to_fixed(1)} A" }
+
+pub fn bar(hundredths: Int) -> Text { "{hundredths / 100}.{(hundredths % 100).zero_pad(2)} bar" }
+
+// This rounds down, so that a lukewarm shower is never shown as a warm enough 37.
+pub fn degrees(tenths: Int) -> Text { "{tenths / 10} °C" }
+
+// This rounds up, so that a wait that's too long is never shown as a bearable 10.
+pub fn minutes(ticks: Int) -> Text { "{ticks.ceil_div(ticks_a_minute)} min" }
+
+expect pounds_and_pence(123_405) == "£1,234.05"
+expect amps(3000) == "13.0 A"
+expect bar(7) == "0.07 bar"
+expect degrees(369) == "36 °C"
+expect minutes(60) == "10 min" and minutes(61) == "11 min"
