@@ -139,3 +139,9 @@ body { background: var(--paper) }
   .hookups { background: #f0a897 }
   small { color: var(--hot) }
 }
+
+/* The results */
+
+.results { display: grid; grid-template-columns: minmax(0, 1fr); gap: 1.25rem }
+.stage { overflow: hidden }
+.scene { display: block; width: 100%; user-select: none }

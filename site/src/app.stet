@@ -2,6 +2,9 @@
 import widgets/tabs
 import ./panels/field_form { FieldForm }
 import ./panels/shed_form { ShedForm }
+import ./panels/transport { Transport }
+import ./playback
+import ./scene/scene { Scene }
 
 table Form | label: Str {
   shed     | "The shed"
@@ -17,6 +20,12 @@ view Page() {
   </header>
   <main class="workbench">
     <Forms/>
+    <div class="results">
+      <section class="panel stage" aria-label="The morning">
+        <Scene now={playback.now}/>
+        <Transport/>
+      </section>
+    </div>
   </main>
 }
 

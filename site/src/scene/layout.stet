@@ -1,0 +1,40 @@
+// Where things stand in the drawing. The plant room stays put on the right, and the shed grows to
+// the left from it, with the cubicles and then a lean-to for the sink.
+import ../rules/choices { Shed }
+
+pub const width = 1000
+pub const height = 400
+
+pub const floor = 335
+pub const ceiling = 160
+pub const ridge = 84
+pub const ground = 350
+
+pub const plant_left = 735
+pub const plant_right = 920
+
+// This is the height of the pipe that feeds the showers.
+pub const rail = 178
+
+pub const cubicle_width = 88
+const bowl_width = 54
+
+pub fn wall_left(shed: Shed) -> Int { plant_left - shed.cubicles * cubicle_width }
+
+pub fn porch_left(shed: Shed) -> Int { wall_left(shed) - 6 - shed.sink.bowls * bowl_width }
+
+pub fn cubicle_middle(shed: Shed, cubicle: Int) -> Int {
+  wall_left(shed) + cubicle * cubicle_width + cubicle_width / 2
+}
+
+pub fn bowl_middle(shed: Shed, bowl: Int) -> Int { wall_left(shed) - 26 - bowl * bowl_width }
+
+pub data Spot { x: Int, y: Int }
+
+// The tents share out whatever field the shed leaves them. Pitches are numbered from 1.
+pub fn tent_spot(shed: Shed, pitch: Int) -> Spot {
+  Spot {
+    x: 48 + (pitch - 1) * (porch_left(shed) - 110) / 4,
+    y: if pitch % 2 == 0 { 204 } else { 244 },
+  }
+}
