@@ -62,6 +62,8 @@ pub fn Camper.pitch(self) -> Int { @id % pitches + 1 }
 
 pub fn Camper.is_in_cubicle(self) -> Bool { @stage is :undressing | :showering | :dressing }
 
+pub fn Camper.has_tap_open(self) -> Bool { @stage is :showering | :washing_up }
+
 // A camper is served once they've had their shower and left the cubicle.
 pub fn Camper.is_served(self) -> Bool {
   @stage is :at_breakfast | :queueing_for_sink | :washing_up | :finished

@@ -147,7 +147,7 @@ fn pour(edit campers: List<Camper>, edit water: Water, share: Int, plan: Plan) -
 
   var blended = 0
   for edit camper in campers {
-    if camper.stage is not :showering | :washing_up { continue }
+    if not camper.has_tap_open() { continue }
     poured = water.draw(rated_flow(camper.stage, plan) * share / 1000)
     camper.water += poured
     if camper.stage == :showering or plan.shed.sink.is_hot { blended += poured }

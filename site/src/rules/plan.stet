@@ -46,6 +46,17 @@ pub fn Budget.allows(self, heater: Heater) -> Bool { heater.load <= @spare() }
 
 pub fn Plan.budget(self) -> Budget { budget(@shed, @field) }
 
+// The watts on the cable with everything on.
+pub fn Plan.load(self) -> Int {
+  claim @heater is none or result <= @field.cable.amps * 230
+
+  shares = @budget()
+  shares.hookups + shares.lights_and_pump + (@heater?.load else 0)
+}
+
+// The hookups, the lights and the pump can be too much by themselves.
+pub fn Plan.is_overloaded(self) -> Bool { @budget().spare() < 0 }
+
 // This is none where there's no heater, or an instant one.
 pub fn Plan.hot_tank(self) -> HotTank? {
   heater = try @heater

@@ -4,6 +4,8 @@ import ../rules/morning { Morning }
 import ./building { Building, Doors }
 import ./landscape { Hills, Sky, Tents }
 import ./layout
+import ./pipes { Pipework }
+import ./plant { Plant }
 
 pub view Scene(now: Morning) {
   shed = now.plan.shed
@@ -18,6 +20,8 @@ pub view Scene(now: Morning) {
     <Hills/>
     <Tents shed={shed} hookups={now.plan.field.hookups}/>
     <Building shed={shed}/>
+    <Pipework now={now}/>
+    <Plant now={now}/>
     <Doors shed={shed}/>
   </svg>
 }
