@@ -12,7 +12,7 @@
   --queue: light-dark(#77589e, #b79be0);
 }
 
-body { background: var(--paper) }
+html, body { background: var(--paper) }
 
 .masthead, .workbench {
   max-width: 96rem;

@@ -54,6 +54,7 @@ pub data Shower { began: Int, coldest: Int, lowest_pressure: Int, lukewarm_at: I
 pub const lukewarm_below = 370
 pub const cold_below = 280
 pub const weak_below = 50
+pub const patience_minutes = 10
 
 pub fn Camper.name(self) -> Text { people[@id].name }
 
@@ -68,6 +69,8 @@ pub fn Camper.has_tap_open(self) -> Bool { @stage is :showering | :washing_up }
 pub fn Camper.is_served(self) -> Bool {
   @stage is :at_breakfast | :queueing_for_sink | :washing_up | :finished
 }
+
+pub fn Camper.has_waited_too_long(self) -> Bool { @waited > patience_minutes * ticks_a_minute }
 
 pub fn Camper.is_cut_short(self, timer: Timer) -> Bool {
   @shower_minutes(timer) < people[@id].minutes

@@ -1,11 +1,8 @@
 // How a morning went, as the campers would tell it.
 import ./campers { Camper, Headcount, cold_below, lukewarm_below, weak_below }
-import ./clock { ticks_a_minute }
 import ./equipment { Timer }
 import ./morning { Morning }
 import ./plan { Plan }
-
-pub const patience_minutes = 10
 
 // `weight` is how much a complaint counts when two sheds are compared.
 pub table Complaint | label: Str             | weight: Int {
@@ -32,7 +29,7 @@ pub fn complaints(camper: Camper, timer: Timer) -> List<Complaint> {
     if camper.is_rushed(timer) { found.push(:rushed) }
   }
 
-  if camper.waited > patience_minutes * ticks_a_minute { found.push(:long_wait) }
+  if camper.has_waited_too_long() { found.push(:long_wait) }
 
   found
 }

@@ -84,8 +84,27 @@ pub view Pipework(now: Morning) {
   <text x="12" y={main_depth - 7} font-size="11" fill="#d6e8f7">
     "Pipe from the farm, {plan.field.pipe_flow} L/min"
   </text>
+  if plan.shed.sink.bowls > 0 { <SinkBranch now={now} cold={cold}/> }
   <Gauge pressure={now.pressure}/>
   <Cable plan={plan}/>
+}
+
+// A hot tap carries on from the showers' pipe, and a cold one comes straight up from the main.
+view SinkBranch(now: Morning, cold: Int) {
+  shed = now.plan.shed
+  drop = layout.wall_left(shed) - 8
+  is_flowing = now.campers.any(camper => camper.stage == :washing_up)
+
+  if shed.sink.is_hot {
+    <Pipe
+      path="M{layout.cubicle_middle(shed, 0)} {rail}H{drop + 17}v24H{drop}V308H{layout.bowl_middle(shed, shed.sink.bowls - 1)}"
+      temperature={now.temperature else cold}
+      is_flowing={is_flowing}
+      bore={3.5}
+    />
+  } else {
+    <Pipe path="M{drop} {main_depth}V308" temperature={cold} is_flowing={is_flowing} bore={3.5}/>
+  }
 }
 
 // The needle sweeps 240 degrees for three bar, and the red is where a shower turns weak.

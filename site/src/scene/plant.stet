@@ -76,7 +76,7 @@ view LoftTank(tank: ColdTank, stored: Int) {
   </g>
   <g transform="translate({pump_x(tank)} 145)">
     <circle r="10" fill="#2f6b4f"/>
-    <path d="M0-6v12M-6 0H6" stroke="#fff" stroke-width="2.5" stroke-linecap="round"/>
+    <path d="M-6-4H6L0 7z" fill="#fff"/>
   </g>
 }
 
@@ -142,7 +142,7 @@ view Heating(heater: Heater) {
     }
     :gas_boiler => {
       <Coil/>
-      <path d="M934 300v-22M943 232v-24h10" fill="none" stroke="#77808c" stroke-width="4"/>
+      <path d="M934 317v-39M943 232v-24h10" fill="none" stroke="#77808c" stroke-width="4"/>
       <WallBox x={945} heater={heater}/>
       <Bottles/>
     }

@@ -2,8 +2,10 @@
 import ../rules/clock { time_of_day }
 import ../rules/morning { Morning }
 import ./building { Building, Doors }
+import ./crowd { Crowd }
 import ./landscape { Hills, Sky, Tents }
 import ./layout
+import ./outlets { Showers, Sinks }
 import ./pipes { Pipework }
 import ./plant { Plant }
 
@@ -22,6 +24,9 @@ pub view Scene(now: Morning) {
     <Building shed={shed}/>
     <Pipework now={now}/>
     <Plant now={now}/>
+    <Showers now={now}/>
+    <Crowd now={now}/>
     <Doors shed={shed}/>
+    <Sinks now={now}/>
   </svg>
 }

@@ -26,3 +26,28 @@ test "a heater that's ruled out isn't drawn, and nor is its tank" {
   expect tab.count(css(".no-heater")) == 1 and tab.count(css(".hookup")) == 4
   expect tab.count(css(".scene .heater")) == 0 and tab.count(css(".hot-tank")) == 0
 }
+
+// Alun is the first to come, at 7:10, and the water runs once he has undressed.
+test "with no heater, the picture opens on the first camper under a cold shower" {
+  tab = open_tab("/")
+  tab.click("Timers: 5 min")
+  tab.click("The field")
+  tab.click("Each hookup: 10 A")
+  expect tab.texts(css(".clock")) == ["7:11"]
+  expect tab.count(css(".camper")) == 20 and tab.count(css(".camper.in_tent")) == 19
+  expect tab.count(css(".camper.showering")) == 1 and tab.count(css(".shower .spray")) == 1
+  expect tab.texts(css(".temperature")) == ["15 °C"]
+    and tab.texts(css(".bubble text")) == ["Ych a fi!"]
+  expect tab.texts(css(".timer text")) == ["5", "5"]
+
+  // One 8 litre head on a 14 litre pipe leaves 3 × (1 − 16/49) bar.
+  expect tab.texts(css(".pressure")) == ["2.02 bar"]
+}
+
+test "there's a sink for each bowl" {
+  tab = open_tab("/")
+  tab.click("Washing-up sink: Two, hot")
+  expect tab.count(css(".sink")) == 2
+  tab.click("Washing-up sink: None")
+  expect tab.count(css(".sink")) == 0
+}
