@@ -2,6 +2,7 @@
 import widgets/tabs
 import ./panels/field_form { FieldForm }
 import ./panels/shed_form { ShedForm }
+import ./panels/timeline { Timeline }
 import ./panels/transport { Transport }
 import ./playback
 import ./scene/scene { Scene }
@@ -24,6 +25,7 @@ view Page() {
       <section class="panel stage" aria-label="The morning">
         <Scene now={playback.now}/>
         <Transport/>
+        <Timeline/>
       </section>
     </div>
   </main>

@@ -1,0 +1,27 @@
+import test_tabs { BrowserTab, open_tab }
+
+// A morning that's small enough to work out by hand. Five campers rush for one cubicle, at 6 litres
+// a minute, and there's no sink.
+//
+//            comes    goes in  water runs           leaves
+//   Alun     7:20:00  7:20:00  7:21:00 for 5 min    7:29:00
+//   Bethan   7:32:30  7:32:30  7:33:30 for 7 min    7:43:30
+//   Dai      7:37:00  7:43:30  7:44:30 for 4 min    7:51:30
+//   Carys    7:42:30  7:51:30  7:52:30 for 6 min    8:01:30
+//   Elin     7:52:20  8:01:30  8:02:30 for 8 min    8:13:30
+pub fn open_small_morning() -> BrowserTab {
+  tab = open_tab("/")
+  for choice in [
+    "The field",
+    "People on each pitch: 1",
+    "Morning: Rush",
+    "The shed",
+    "Cubicles: 1",
+    "Shower heads: Eco",
+    "Washing-up sink: None",
+  ] {
+    tab.click(choice)
+  }
+
+  tab
+}
