@@ -145,3 +145,9 @@ html, body { background: var(--paper) }
 .results { display: grid; grid-template-columns: minmax(0, 1fr); gap: 1.25rem }
 .stage { overflow: hidden }
 .scene { display: block; width: 100%; user-select: none }
+.results h2 { margin: 0 }
+
+.badge[class*=complaint-] { color: var(--tone); background: color-mix(in srgb, var(--tone) 13%, transparent) }
+.complaint-cold, .complaint-lukewarm { --tone: var(--cold) }
+.complaint-weak, .complaint-unserved { --tone: var(--hot) }
+.complaint-long_wait, .complaint-rushed { --tone: var(--queue) }

@@ -2,8 +2,10 @@
 import widgets/tabs
 import ./panels/field_form { FieldForm }
 import ./panels/shed_form { ShedForm }
+import ./panels/tallies { Tallies }
 import ./panels/timeline { Timeline }
 import ./panels/transport { Transport }
+import ./panels/verdict { Verdict }
 import ./playback
 import ./scene/scene { Scene }
 
@@ -23,10 +25,12 @@ view Page() {
     <Forms/>
     <div class="results">
       <section class="panel stage" aria-label="The morning">
+        <Verdict/>
         <Scene now={playback.now}/>
         <Transport/>
         <Timeline/>
       </section>
+      <Tallies/>
     </div>
   </main>
 }

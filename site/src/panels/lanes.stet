@@ -21,7 +21,7 @@ fn Lane.amount(self, moment: Morning) -> Int? {
     } else {
       none
     }
-    :cold_tank => (moment.water.stored + 500) / 1000
+    :cold_tank => moment.water.stored_litres()
   }
 }
 

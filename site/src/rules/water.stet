@@ -14,7 +14,7 @@ pub type Water {
 }
   // Water drawn always equals water supplied plus the fall in storage.
   claim @drawn == @supplied + (@capacity - @stored)
-  claim 0 <= @stored <= @capacity and @in_pipe >= 0
+  claim 0 <= @stored <= @capacity and @supplied >= 0 and @in_pipe >= 0
 
 pub fn Water.new(capacity: Size) -> Water { Water { capacity, stored: capacity } }
 
@@ -44,4 +44,21 @@ pub fn Water.end_tick(edit self) {
   @supplied += refill
   @stored += refill
   @in_pipe = 0
+}
+
+pub fn Water.stored_litres(self) -> Int { (@stored + 500) / 1000 }
+
+pub data Account { drawn: Int, supplied: Int, fall: Int }
+
+// The books in whole litres, for the page. Three figures that were each rounded by themselves might
+// not add up, so the pipe's takes up the difference.
+pub fn Water.account(self) -> Account {
+  claim result.drawn == result.supplied + result.fall
+  claim (result.drawn * 1000 - @drawn).abs() <= 500
+  claim (result.fall * 1000 - (@capacity - @stored)).abs() <= 500
+  claim (result.supplied * 1000 - @supplied).abs() <= 1000
+
+  drawn = (@drawn + 500) / 1000
+  fall = (@fall() + 499) / 1000
+  Account { drawn, supplied: drawn - fall, fall }
 }

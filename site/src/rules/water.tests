@@ -31,3 +31,11 @@ test "without a tank, water that wasn't drawn isn't saved for later" {
   water.begin_tick(300)
   expect water.draw(900) == 300
 }
+
+test "1.4 litres from the pipe and 1.4 from the tank are shown so that they add up" {
+  var water = Water(5000)
+  water.begin_tick(1400)
+  _ = water.draw(2800)
+  expect water.account() == Account { drawn: 3, supplied: 2, fall: 1 }
+  expect water.stored_litres() == 4
+}

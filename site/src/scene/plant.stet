@@ -1,6 +1,7 @@
 // The heater and the tanks.
 import ../rules/equipment { ColdTank, Heater, HotTank }
 import ../rules/morning { Morning }
+import ../rules/water { Water }
 import ../words { degrees }
 import ./colours { water_colour }
 import ./layout { floor }
@@ -21,7 +22,7 @@ pub fn pump_x(tank: ColdTank) -> Int { 898 - cold_tank_width(tank) - 17 }
 
 pub view Plant(now: Morning) {
   if now.plan.shed.has_pump() {
-    <LoftTank tank={now.plan.shed.cold_tank} stored={now.water.stored}/>
+    <LoftTank tank={now.plan.shed.cold_tank} water={now.water}/>
   }
   if now.plan.hot_tank() is some(tank) {
     <Cylinder tank={tank} layers={now.hot_water.temperatures()}/>
@@ -56,9 +57,9 @@ pub view Plant(now: Morning) {
   }
 }
 
-view LoftTank(tank: ColdTank, stored: Int) {
+view LoftTank(tank: ColdTank, water: Water) {
   wide = cold_tank_width(tank)
-  depth = 42.0 * F64(stored) / F64(tank.litres * 1000)
+  depth = 42.0 * F64(water.stored) / F64(water.capacity)
 
   <g class="cold-tank" transform="translate({898 - wide} 155)">
     <rect y="-48" width={wide} height="48" fill="#eef3f5"/>
@@ -71,7 +72,7 @@ view LoftTank(tank: ColdTank, stored: Int) {
       stroke-linejoin="round"
     />
     <text x={wide / 2} y="-16" font-size="12" font-weight="700" text-anchor="middle" fill="#16324a">
-      "{(stored + 500) / 1000} L"
+      "{water.stored_litres()} L"
     </text>
   </g>
   <g transform="translate({pump_x(tank)} 145)">

@@ -1,0 +1,41 @@
+import test_tabs { css, open_tab, role }
+import ../helpers { open_small_morning }
+
+with test_tabs
+
+// Elin waits 9 minutes 10. The kit is 380 + 45 + 60 + 590 + 120 + 140. The day's 270 litres cost
+// 57p, their 7.85 kWh cost 212p, the tank leaks 41p and the lights take 24p.
+test "the figures for a morning that goes well" {
+  tab = open_small_morning()
+  expect tab.texts(css(".verdict h2")) == ["All 5 campers get a good shower"]
+  expect tab.texts(css(".verdict dd")) == ["Never", "10 min", "2.45 bar", "£1,335", "£3.34 a day"]
+  expect tab.count(css(".verdict .badge")) == 0 and tab.count(css(".is-bad")) == 0
+}
+
+test "three minutes stops all five, and is less than half of what Bethan and Elin want" {
+  tab = open_small_morning()
+  tab.click("Timers: 3 min")
+  expect tab.texts(css(".verdict h2")) == ["3 of 5 campers get a good shower"]
+  expect tab.texts(css(".verdict .badge")) == ["rushed × 2", "stopped by the timer × 5"]
+}
+
+test "a heater that's too small is lukewarm from the first shower" {
+  tab = open_small_morning()
+  tab.click("Heater: 7.2 kW instant")
+  expect tab.texts(css(".verdict h2")) == ["None of the 5 campers gets a good shower"]
+  expect tab.texts(css(".verdict .badge")) == ["lukewarm × 5"]
+  expect tab.texts(css(".is-bad")) == ["7:21, Alun"]
+}
+
+test "losing the heater is explained, until one that fits is picked" {
+  tab = open_tab("/")
+  tab.click("The field")
+  tab.click("Each hookup: 10 A")
+  expect tab.has_text(
+    css(".verdict .alert"),
+    "The 3 kW immersion is ruled out. It needs 13.0 A, and the cable has 12.3 A left.",
+  )
+  tab.click("The shed")
+  tab.click("Heater: Heat pump")
+  expect tab.count(css(".verdict .alert")) == 0
+}
