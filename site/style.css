@@ -151,3 +151,15 @@ html, body { background: var(--paper) }
 .complaint-cold, .complaint-lukewarm { --tone: var(--cold) }
 .complaint-weak, .complaint-unserved { --tone: var(--hot) }
 .complaint-long_wait, .complaint-rushed { --tone: var(--queue) }
+
+/* On paper, it's the verdict, the drawing and the plumber's sheet. */
+
+@media print {
+  html, body { background: none }
+  .forms, .masthead button, .transport, .tallies, .screen-only { display: none !important }
+  .masthead, .workbench { padding: 0 }
+  .workbench, .results { display: block }
+  .panel { border: 0 }
+  .stage { print-color-adjust: exact }
+  .sheet { break-before: page }
+}

@@ -2,6 +2,7 @@
 import widgets/tabs
 import ./panels/field_form { FieldForm }
 import ./panels/shed_form { ShedForm }
+import ./panels/sheet { Sheet }
 import ./panels/tallies { Tallies }
 import ./panels/timeline { Timeline }
 import ./panels/transport { Transport }
@@ -31,6 +32,7 @@ view Page() {
         <Timeline/>
       </section>
       <Tallies/>
+      <Sheet/>
     </div>
   </main>
 }

@@ -1,5 +1,5 @@
 // The farmer's choices as they stand, and all that follows from them.
-import ./rules/choices { Choices, Field, Shed }
+import ./rules/choices { Choices, Field, Shed, Tariff }
 import ./rules/clock { last_tick }
 import ./rules/morning { record }
 import ./rules/outcome { outcome }
@@ -20,3 +20,5 @@ pub live charges = daily_charges(@moments[last_tick], @tariff)
 pub fn set_shed(next: Shed) { @chosen.shed = next }
 
 pub fn set_field(next: Field) { @chosen.field = next }
+
+pub fn set_tariff(next: Tariff) { @chosen.tariff = next }

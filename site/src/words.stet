@@ -1,5 +1,6 @@
 // How amounts are written on the page.
 import ./rules/clock { ticks_a_minute }
+import ./rules/outcome { Outcome }
 import ./rules/plan { volts }
 
 pub fn pounds(amount: Int) -> Text { "£{amount.with_commas()}" }
@@ -15,6 +16,16 @@ pub fn degrees(tenths: Int) -> Text { "{tenths / 10} °C" }
 
 // This rounds up, so that a wait that's too long is never shown as a bearable 10.
 pub fn minutes(ticks: Int) -> Text { "{ticks.ceil_div(ticks_a_minute)} min" }
+
+pub fn headline(verdict: Outcome) -> Text {
+  everyone = verdict.headcount.served + verdict.headcount.still_waiting()
+  match verdict.happy {
+    0 => "None of the {everyone} campers gets a good shower"
+    1 => "1 of {everyone} campers gets a good shower"
+    happy if happy == everyone => "All {everyone} campers get a good shower"
+    happy => "{happy} of {everyone} campers get a good shower"
+  }
+}
 
 expect pounds_and_pence(123_405) == "£1,234.05"
 expect amps(3000) == "13.0 A"

@@ -4,17 +4,7 @@ import ../rules/clock { time_of_day }
 import ../rules/outcome { Complaint, Outcome }
 import ../rules/running_cost { total_pence }
 import ../rules/shopping { total_price }
-import ../words { amps, bar, minutes, pounds, pounds_and_pence }
-
-pub fn headline(verdict: Outcome) -> Text {
-  everyone = verdict.headcount.served + verdict.headcount.still_waiting()
-  match verdict.happy {
-    0 => "None of the {everyone} campers gets a good shower"
-    1 => "1 of {everyone} campers gets a good shower"
-    happy if happy == everyone => "All {everyone} campers get a good shower"
-    happy => "{happy} of {everyone} campers get a good shower"
-  }
-}
+import ../words { amps, bar, headline, minutes, pounds, pounds_and_pence }
 
 pub view Verdict() {
   verdict = design.verdict
@@ -62,7 +52,7 @@ view Figure(label: Str, children: view(), is_bad: Bool = false) {
   <div><dt>{label}</dt><dd class.is-bad={is_bad}>children()</dd></div>
 }
 
-pub view RuledOut() {
+view RuledOut() {
   if design.built.heater is not none { return }
 
   wanted = design.shed.heater

@@ -1,4 +1,5 @@
 // What a day with a full site costs to run.
+import fields { Fields }
 import ./choices { Tariff }
 import ./equipment { Heater, lights_load, pump_load }
 import ./morning { Morning }
@@ -12,6 +13,7 @@ pub type Meter = water | electricity | lpg
 
 // `used` is in litres or watt-hours, each of which is a thousandth of the unit that's priced.
 pub data Charge { label: Text, meter: Meter, used: Int, pence: Int }
+pub Charge is Fields
 
 // `end` is the site at ten o'clock. Heat is charged as it's used, since all of it has to be put
 // back in the tank before the next morning.

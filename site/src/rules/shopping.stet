@@ -1,4 +1,5 @@
 // The equipment list. Prices are rough guides in pounds.
+import fields { Fields }
 import ./equipment { Heater, pump_load, tap_flow }
 import ./plan { Plan }
 
@@ -8,6 +9,7 @@ const pump_price = 290
 const lights_price = 140
 
 pub data Item { name: Text, detail: Text, quantity: Int = 1, each: Int }
+pub Item is Fields
 
 pub fn Item.price(self) -> Int { @quantity * @each }
 

@@ -1,0 +1,114 @@
+// The words of the plumber's sheet, which go both on the page and in the file that's downloaded.
+import ./rules/choices { pitches }
+import ./rules/clock { time_of_day }
+import ./rules/outcome { Outcome }
+import ./rules/plan { Plan }
+import ./rules/running_cost { Charge, total_pence }
+import ./rules/shopping { equipment_list, total_price }
+import ./words { amps, headline, minutes, pounds, pounds_and_pence }
+
+pub fn site_summary(built: Plan) -> Text {
+  field = built.field
+  hookups = if field.hookups == 0 {
+    "no hookups"
+  } else {
+    "{field.hookups.with_noun("hookup", "hookups")} of {field.hookup.amps} A"
+  }
+
+  "Sized for {pitches * field.party} campers on {pitches} pitches, with the mains at {field.season.mains_degrees} °C. "
+    + "The pipe gives {field.pipe_flow} litres a minute. "
+    + "The {field.cable.amps} A cable also feeds {hookups}, and carries {amps(built.load())} with everything on."
+}
+
+pub fn morning_summary(verdict: Outcome) -> Text {
+  warmth = if verdict.first_lukewarm is some(first) {
+    "The first lukewarm one is at {time_of_day(first.tick)}"
+  } else {
+    "None is lukewarm"
+  }
+
+  "{headline(verdict)}. {warmth}, and the longest wait is {minutes(verdict.longest_wait)}."
+}
+
+pub fn amount_used(charge: Charge) -> Text {
+  kilowatt_hours = (F64(charge.used) / 1000.0).to_fixed(1)
+  match charge.meter {
+    :water => "{charge.used.with_commas()} L"
+    :electricity => "{kilowatt_hours} kWh"
+    :lpg => "{kilowatt_hours} kWh of LPG"
+  }
+}
+
+// A shed that fails its campers uses less, and shouldn't look like a bargain for it.
+pub fn cost_warning(verdict: Outcome) -> Text? {
+  if verdict.count(:unserved) > 0 {
+    return "This is low, since it leaves out the showers that hadn't been had by ten."
+  }
+
+  if verdict.first_lukewarm is not none {
+    return "This is low, since some of the water never gets properly hot."
+  }
+
+  none
+}
+
+pub fn questions(built: Plan) -> List<Text> {
+  var asked: List<Text> = [
+    "Does the pipe really give {built.field.pipe_flow} litres a minute, and stand at 3 bar, while the farm is using water too?",
+  ]
+  if built.heater is none {
+    asked.push("The heater that I wanted is ruled out. What would a bigger cable cost?")
+  }
+
+  if built.heater is some(heater) {
+    asked.push(
+      if heater.burns_gas() {
+        "Where can the flue and the bottles go, and are you Gas Safe registered for LPG?"
+      } else {
+        "Will an electrician pass a {amps(heater.load)} heater over this length of cable?"
+      }
+    )
+    if heater.is_instant() {
+      asked.push("Will the heater still start when the pressure is at its lowest?")
+    }
+  }
+
+  if built.hot_tank() is not none {
+    asked.push("Does the hot tank need G3 sign-off, and how do we keep it clear of legionella?")
+  }
+
+  if built.shed.has_pump() {
+    asked.push(
+      "Will the roof bear {built.shed.cold_tank.litres} kg of water, and will the pump stop if it runs dry?"
+    )
+  }
+
+  asked.push("Where does the waste water go, and how do I drain it all down for winter?")
+
+  asked
+}
+
+pub fn as_text(built: Plan, verdict: Outcome, charges: [Charge]) -> Text {
+  var lines: List<Text> = [
+    "SHOWER BLOCK",
+    site_summary(built),
+    morning_summary(verdict),
+    "",
+    "EQUIPMENT (guide prices, without fitting)",
+  ]
+  for item in equipment_list(built) {
+    lines.push("{item.quantity} × {item.name} ({item.detail}): {pounds(item.price())}")
+  }
+
+  lines.extend(["Total: {pounds(total_price(built))}", "", "DAILY RUNNING COST"])
+  for charge in charges {
+    lines.push("{charge.label}, {amount_used(charge)}: {pounds_and_pence(charge.pence)}")
+  }
+
+  lines.push("Total: {pounds_and_pence(total_pence(charges))}")
+  if cost_warning(verdict) is some(warning) { lines.push(warning) }
+  lines.extend(["", "TO ASK"])
+  for question in questions(built) { lines.push("- {question}") }
+
+  lines.join("\n") + "\n"
+}

@@ -1,0 +1,127 @@
+// What the farmer takes to her plumber.
+import browser
+import icons { Icon }
+import extra/data_table { column }
+import ../briefing
+import ../design
+import ../rules/choices { Tariff }
+import ../rules/running_cost { total_pence }
+import ../rules/shopping { equipment_list, total_price }
+import ../words { pounds, pounds_and_pence }
+
+fn download() {
+  text = briefing.as_text(design.built, design.verdict, design.charges)
+  Files.download(File([text], "shower-block.txt"))
+}
+
+pub view Sheet() {
+  <section class="panel sheet">
+    <header>
+      <h2>"For the plumber"</h2>
+      <button class="small" on.click={Window.print()}><Icon name={icons.printer}/>"Print"</button>
+      <button class="small" on.click={download()}><Icon name={icons.download}/>"Download"</button>
+    </header>
+    <p id="site-summary">{briefing.site_summary(design.built)}</p>
+    <div class="halves">
+      <Equipment/>
+      <RunningCost/>
+    </div>
+    <div>
+      <h3>"Things to ask"</h3>
+      <ul id="questions">
+        for question in briefing.questions(design.built) { <li>{question}</li> }
+      </ul>
+    </div>
+  </section>
+}
+
+view Equipment() {
+  live columns = [
+    column("name", "Item", sortable: false, cell_class: "wrap"),
+    column("quantity", "Qty", sortable: false),
+    column("price", "Guide price", numeric: true, has_data: false),
+  ]
+  live items = data_table.table(equipment_list(design.built), item => item.name, @columns)
+
+  <div id="equipment">
+    <h3>"Equipment"</h3>
+    <data_table.Table table={@items} label="Equipment" cards={false}>
+      view cell(item, field) {
+        match field {
+          "name" => <span class="item">{item.name}<small>{item.detail}</small></span>
+          "quantity" => "{item.quantity}"
+          else => "{pounds(item.price())}"
+        }
+      }
+    </data_table.Table>
+    <p class="total">
+      "Total, without the shed or fitting" <strong>{pounds(total_price(design.built))}</strong>
+    </p>
+  </div>
+}
+
+view RunningCost() {
+  live columns = [
+    column("label", "For", sortable: false, cell_class: "wrap"),
+    column("used", "Used", sortable: false),
+    column("pence", "Cost", sortable: false),
+  ]
+  live charges = data_table.table(design.charges, charge => charge.label, @columns)
+
+  <div id="running-cost">
+    <h3>"Daily running cost"</h3>
+    <data_table.Table table={@charges} label="Daily running cost" cards={false}>
+      view cell(charge, field) {
+        match field {
+          "label" => "{charge.label}"
+          "used" => "{briefing.amount_used(charge)}"
+          else => "{pounds_and_pence(charge.pence)}"
+        }
+      }
+    </data_table.Table>
+    <p class="total">
+      "A day with the site full" <strong>{pounds_and_pence(total_pence(design.charges))}</strong>
+    </p>
+    if briefing.cost_warning(design.verdict) is some(warning) { <p class="caveat">{warning}</p> }
+    <Rates/>
+  </div>
+}
+
+view Rates() {
+  tariff = design.tariff
+
+  <div class="rates">
+    <label>
+      "Electricity, pence a kWh"
+      <input
+        inputmode="numeric"
+        value={tariff.electricity}
+        on.change={design.set_tariff(Tariff { ..design.tariff, electricity: value })}
+      />
+    </label>
+    <label>
+      "LPG, pence a kWh"
+      <input
+        inputmode="numeric"
+        value={tariff.lpg}
+        on.change={design.set_tariff(Tariff { ..design.tariff, lpg: value })}
+      />
+    </label>
+    <label>
+      "Water, pence a m³"
+      <input
+        inputmode="numeric"
+        value={tariff.water}
+        on.change={design.set_tariff(Tariff { ..design.tariff, water: value })}
+      />
+    </label>
+    <label>
+      "Evening, % of morning"
+      <input
+        inputmode="numeric"
+        value={tariff.evening}
+        on.change={design.set_tariff(Tariff { ..design.tariff, evening: value })}
+      />
+    </label>
+  </div>
+}

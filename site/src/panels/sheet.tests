@@ -1,0 +1,88 @@
+import test_tabs { css, open_tab }
+import ../helpers { open_small_morning }
+
+with test_tabs
+
+test "the equipment list follows the choices" {
+  tab = open_tab("/")
+  for choice in ["Cubicles: 3", "Timers: 5 min", "Heater: LPG instant", "Cold tank: 250 L"] {
+    tab.click(choice)
+  }
+
+  expect tab.texts(css("#equipment td:nth-child(2)"))
+    == ["3", "3", "3", "1", "1", "1", "1", "1", "1"]
+  expect tab.texts(css("#equipment td:nth-child(3)"))
+    == ["£1,140", "£90", "£285", "£1,250", "£120", "£160", "£290", "£190", "£140"]
+  expect tab.texts(css("#equipment .total strong")) == ["£3,665"]
+  expect tab.has_text(css("#questions"), "Gas Safe") and tab.has_text(css("#questions"), "250 kg")
+}
+
+test "the running cost follows each of her rates" {
+  tab = open_small_morning()
+  expect tab.texts(css("#running-cost td:nth-child(2)"))
+    == ["270 L", "7.8 kWh", "1.5 kWh", "0.9 kWh"]
+  expect tab.texts(css("#running-cost td:nth-child(3)")) == ["£0.57", "£2.12", "£0.41", "£0.24"]
+
+  tab.type("Electricity, pence a kWh", "10")
+  tab.type("Water, pence a m³", "100")
+  tab.type("Evening, % of morning", "100")
+  tab.press("enter")
+  expect tab.texts(css("#running-cost td:nth-child(3)")) == ["£0.36", "£1.05", "£0.15", "£0.09"]
+  expect tab.texts(css("#running-cost .total strong")) == ["£1.65"]
+
+  // The same 10,465 Wh of heat takes 12,762 Wh of gas.
+  tab.click("Heater: LPG instant")
+  tab.type("LPG, pence a kWh", "20")
+  tab.press("enter")
+  expect tab.texts(css("#running-cost td:nth-child(3)")) == ["£0.36", "£2.55", "£0.09"]
+}
+
+test "a rate that makes no sense leaves the cost as it was" {
+  tab = open_small_morning()
+  tab.type("Electricity, pence a kWh", each("", "-5", "lots", "10000"))
+  tab.press("enter")
+  expect tab.texts(css("#running-cost .total strong")) == ["£3.34"]
+}
+
+test "a shed that runs cold isn't passed off as cheap" {
+  tab = open_small_morning()
+  expect tab.count(css(".caveat")) == 0
+  tab.click("Heater: 7.2 kW instant")
+  expect tab.texts(css(".caveat"))
+    == ["This is low, since some of the water never gets properly hot."]
+}
+
+test "the download has the whole sheet" {
+  tab = open_small_morning()
+  tab.click("Download")
+  [file] = tab.downloads() else panic("there should be one download")
+  expect file.name == "shower-block.txt"
+  expect file.text() == """
+    SHOWER BLOCK
+    Sized for 5 campers on 5 pitches, with the mains at 15 °C. The pipe gives 14 litres a minute. The 63 A cable also feeds 5 hookups of 6 A, and carries 43.7 A with everything on.
+    All 5 campers get a good shower. None is lukewarm, and the longest wait is 10 min.
+
+    EQUIPMENT (guide prices, without fitting)
+    1 × Shower cubicle (Tray, panels, door and waste): £380
+    1 × Eco shower head (6 litres a minute): £45
+    1 × 3 kW immersion (Element in the tank; takes 3,000 W): £60
+    1 × Hot tank (210 litres, kept at 60 °C): £590
+    1 × Mixing valve (Thermostatic, set to 40 °C): £120
+    1 × Lights and fan (Splash-proof): £140
+    Total: £1,335
+
+    DAILY RUNNING COST
+    Water, 270 L: £0.57
+    Heating the water, 7.8 kWh: £2.12
+    Keeping the tank hot, 1.5 kWh: £0.41
+    Lights and fan, 0.9 kWh: £0.24
+    Total: £3.34
+
+    TO ASK
+    - Does the pipe really give 14 litres a minute, and stand at 3 bar, while the farm is using water too?
+    - Will an electrician pass a 13.0 A heater over this length of cable?
+    - Does the hot tank need G3 sign-off, and how do we keep it clear of legionella?
+    - Where does the waste water go, and how do I drain it all down for winter?
+
+    """
+}
