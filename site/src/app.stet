@@ -3,6 +3,7 @@ import widgets/tabs
 import ./panels/field_form { FieldForm }
 import ./panels/shed_form { ShedForm }
 import ./panels/sheet { Sheet }
+import ./panels/suggestions { Suggestions }
 import ./panels/tallies { Tallies }
 import ./panels/timeline { Timeline }
 import ./panels/transport { Transport }
@@ -31,6 +32,7 @@ view Page() {
         <Transport/>
         <Timeline/>
       </section>
+      <Suggestions/>
       <Tallies/>
       <Sheet/>
     </div>

@@ -1,11 +1,9 @@
 // What goes in the shed.
 import ../design
-import ../rules/choices { Cubicles, Shed }
+import ../rules/choices { Cubicles, Shed, cubicle_counts }
 import ../rules/equipment { ColdTank, Head, HotTank, Sink, Timer }
 import ./heaters { Heaters }
 import ./picker { Option, Picker }
-
-const cubicle_counts: List<Cubicles> = [1, 2, 3, 4]
 
 pub view ShedForm() {
   shed = design.shed

@@ -8,6 +8,8 @@ pub type Cubicles = Int where 1 <= it <= 4
 pub type Hookups = Int where 0 <= it <= pitches
 pub type Party = Int where 1 <= it <= 6
 
+pub const cubicle_counts: List<Cubicles> = [1, 2, 3, 4]
+
 // This is the litres a minute that the pipe gives with its end wide open.
 pub type PipeFlow = Int where 4 <= it <= 30
 

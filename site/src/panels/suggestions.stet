@@ -1,0 +1,69 @@
+// The single changes that would do the most good.
+import ../design
+import ../rules/advice { Change, Tip }
+import ../tips
+import ../words { pounds }
+
+fn describe(change: Change) -> Text {
+  match change {
+    :cubicles(count) => "Build {count.with_noun("cubicle", "cubicles")}"
+    :head(head) => "Fit {head.label.lower_ascii()} heads"
+    :timer(timer) => if timer.minutes is some(minutes) {
+      "Fit {minutes} minute timers"
+    } else {
+      "Do without timers"
+    }
+    :heater(heater) => "Switch to the {heater.label}"
+    :hot_tank(tank) => "Use a {tank.litres} L hot tank"
+    :cold_tank(tank) => if tank == :no_tank {
+      "Do without a cold tank"
+    } else {
+      "Use a {tank.litres} L cold tank"
+    }
+  }
+}
+
+fn price_change(extra: Int) -> Text {
+  if extra == 0 { return "same price" }
+  if extra > 0 { "{pounds(extra)} more" } else { "{pounds(-extra)} less" }
+}
+
+pub view Suggestions() {
+  <section class="panel suggestions screen-only" aria-busy={tips.are_stale}>
+    <header>
+      <h2>
+        if design.verdict.grumbling() == 0 {
+          "Could it be cheaper?"
+        } else {
+          "What would help most?"
+        }
+      </h2>
+    </header>
+    <div class="tips">
+      for at, tip in tips.best key at { <TipButton tip={tip}/> }
+      if tips.best.is_empty() {
+        <p class="muted">
+          if tips.are_stale {
+            "Trying each change…"
+          } else {
+            "No one change to the shed does any better."
+          }
+        </p>
+      }
+    </div>
+  </section>
+}
+
+view TipButton(tip: Tip) {
+  <button
+    class="plain tip"
+    aria-label={describe(tip.change)}
+    disabled={tips.are_stale}
+    on.click={design.set_shed(tip.change.applied_to(design.shed))}
+  >
+    <strong>{describe(tip.change)}</strong>
+    <small>
+      "{tip.verdict.happy.with_noun("good shower", "good showers")}, {price_change(tip.extra_price)}"
+    </small>
+  </button>
+}

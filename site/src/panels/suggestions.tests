@@ -1,0 +1,31 @@
+import test_tabs { css, open_tab, wait }
+import ../helpers { open_small_morning }
+
+with test_tabs
+
+test "the first tip does what it says" {
+  tab = open_tab("/")
+  wait(1s)
+  promised = tab.texts(css(".tip small"))[0].cut(' ').0
+  expect tab.count(css(".tip")) == 3 and tab.is_visible("What would help most?")
+
+  tab.click(css(".tip:first-child"))
+  expect tab.texts(css(".verdict h2")) == ["{promised} of 20 campers get a good shower"]
+}
+
+test "a shed that pleases everyone is offered savings, largest first" {
+  tab = open_small_morning()
+  wait(1s)
+  expect tab.is_visible("Could it be cheaper?")
+  expect tab.texts(css(".tip strong")) == ["Use a 120 L hot tank", "Fit standard heads"]
+  expect tab.texts(css(".tip small")) == ["5 good showers, £160 less", "5 good showers, £15 less"]
+}
+
+test "tips for an earlier shed can't be taken" {
+  tab = open_small_morning()
+  wait(1s)
+  tab.click("Cubicles: 2")
+  expect tab.is_disabled("Use a 120 L hot tank")
+  wait(1s)
+  expect tab.is_enabled("Build 1 cubicle")
+}

@@ -1,0 +1,58 @@
+// Better sheds for the same field, found by running the morning through each of them.
+import ./choices { Cubicles, Shed, cubicle_counts }
+import ./equipment { ColdTank, Head, Heater, HotTank, Timer }
+import ./outcome { Outcome, try_out }
+import ./plan { Plan }
+import ./shopping { total_price }
+
+pub type Change =
+  | cubicles(Cubicles)
+  | head(Head)
+  | timer(Timer)
+  | heater(Heater)
+  | hot_tank(HotTank)
+  | cold_tank(ColdTank)
+
+pub fn Change.applied_to(self, shed: Shed) -> Shed {
+  match self {
+    :cubicles(cubicles) => Shed { ..shed, cubicles }
+    :head(head) => Shed { ..shed, head }
+    :timer(timer) => Shed { ..shed, timer }
+    :heater(heater) => Shed { ..shed, heater }
+    :hot_tank(hot_tank) => Shed { ..shed, hot_tank }
+    :cold_tank(cold_tank) => Shed { ..shed, cold_tank }
+  }
+}
+
+// There's a list for each part of the shed. The sink is left alone, since doing without would
+// always look like good advice.
+pub fn changes() -> List<List<Change>> {
+  [
+    cubicle_counts.map(count => Change.cubicles(count)),
+    Head.all.map(head => Change.head(head)),
+    Timer.all.map(timer => Change.timer(timer)),
+    Heater.all.map(heater => Change.heater(heater)),
+    HotTank.all.map(tank => Change.hot_tank(tank)),
+    ColdTank.all.map(tank => Change.cold_tank(tank)),
+  ]
+}
+
+pub data Tip { change: Change, verdict: Outcome, extra_price: Int }
+
+// The lowest is best.
+pub fn Tip.rank(self) -> (Int, Int, Int) { (-@verdict.happy, @verdict.grumbling(), @extra_price) }
+
+// A change is worth a tip if it pleases the campers more, or keeps them all pleased for less money.
+pub fn weigh(change: Change, current: Plan, so_far: Outcome) -> Tip? {
+  changed = Plan(change.applied_to(current.shed), current.field)
+  if changed.heater is none or changed.shed == current.shed { return none }
+
+  verdict = try_out(changed)
+  extra_price = total_price(changed) - total_price(current)
+  is_better = (-verdict.happy, verdict.grumbling()) < (-so_far.happy, so_far.grumbling())
+  if is_better or (verdict.grumbling() == 0 and extra_price < 0) {
+    Tip { change, verdict, extra_price }
+  } else {
+    none
+  }
+}

@@ -1,0 +1,30 @@
+import ./choices { Field }
+
+fn tip(change: Change, shed: Shed, field: Field) -> Tip? {
+  current = Plan(shed, field)
+  weigh(change, current, try_out(current))
+}
+
+const few = Field { party: 1, pace: :lazy }
+
+test "a heater that ends the lukewarm showers is a tip, at the difference in price" {
+  found = tip(:heater(:immersion_3), Shed { heater: :instant_7 }, few) else panic("there's no tip")
+  expect found.verdict.happy == 5 and found.extra_price == 60 + 590 - 220
+}
+
+test "once everyone's happy, only a saving that keeps them so is a tip" {
+  expect tip(:cubicles(1), Shed {}, few)?.extra_price == -410
+  expect tip(:cubicles(3), Shed {}, few) is none
+  expect tip(:heater(:instant_7), Shed {}, few) is none
+}
+
+test "a heater that would help but overloads the cable is never a tip" {
+  expect tip(:heater(:immersion_9), Shed {}, Field { cable: :amps_80 }) is not none
+  expect tip(:heater(:immersion_9), Shed {}, Field {}) is none
+}
+
+test "nor is a pump that would leave no room for the heater" {
+  shed = Shed { heater: :instant_7, cubicles: 4 }
+  expect tip(:cold_tank(:large), shed, Field { cable: :amps_80 }) is not none
+  expect tip(:cold_tank(:large), shed, Field {}) is none
+}

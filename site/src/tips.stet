@@ -1,0 +1,29 @@
+// Tries each single change to the shed, a little at a time so that the page stays quick.
+import ./design
+import ./rules/advice { Tip, changes, weigh }
+import ./rules/plan { Plan }
+
+const most_tips = 3
+
+pub var best: List<Tip> = []
+var tried_for: Plan? = none
+
+// The old tips stay on show until the new ones are ready, but mustn't be taken.
+pub live are_stale = @tried_for != design.built
+
+task try_changes {
+  restart on design.built
+
+  await sleep(200ms)
+  var found = List<Tip>()
+  for alternatives in changes() {
+    tips = alternatives.filter_map(change => weigh(change, design.built, design.verdict))
+    if tips.min_by(tip => tip.rank()) is some(tip) { found.push(tip) }
+    await sleep(1ms)
+  }
+
+  found.sort_by(tip => tip.rank())
+  found.truncate(most_tips)
+  @best = found
+  @tried_for = design.built
+}
