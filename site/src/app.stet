@@ -1,5 +1,6 @@
 // The page's frame. The rules are in rules/, the drawing is in scene/ and the rest is in panels/.
 import widgets/tabs
+import widgets/toasts
 import ./panels/field_form { FieldForm }
 import ./panels/shed_form { ShedForm }
 import ./panels/sheet { Sheet }
@@ -37,6 +38,7 @@ view Page() {
       <Sheet/>
     </div>
   </main>
+  <toasts.ToastList/>
 }
 
 view Forms() {

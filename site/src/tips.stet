@@ -1,9 +1,12 @@
-// Tries each single change to the shed, a little at a time so that the page stays quick.
+// Looks for better sheds, a little at a time so that the page stays quick.
+import widgets/toasts
 import ./design
 import ./rules/advice { Tip, changes, weigh }
 import ./rules/plan { Plan }
+import ./rules/search { Finding, Search }
 
 const most_tips = 3
+const sheds_between_frames = 15
 
 pub var best: List<Tip> = []
 var tried_for: Plan? = none
@@ -26,4 +29,30 @@ task try_changes {
   found.truncate(most_tips)
   @best = found
   @tried_for = design.built
+}
+
+pub action find_cheapest() {
+  skip if running
+
+  began_with = copy design.built
+  var search = Search(began_with)
+  while not search.is_over() {
+    for _ in 0..sheds_between_frames { search.try_next() }
+    await sleep(1ms)
+
+    // She has chosen something else meanwhile, which the search mustn't undo.
+    if design.built != began_with { return }
+  }
+
+  toasts.show(announcement(search.best), duration: 8s)
+  if search.best is some(found) { design.set_shed(found.shed) }
+}
+
+fn announcement(finding: Finding?) -> Text {
+  found = finding else return "No heater fits this cable, so there's nothing to try."
+  if found.verdict.is_perfect() {
+    "This is the cheapest shed that pleases everyone, with your timers and sink."
+  } else {
+    "No shed pleases everyone with this field, timers and sink. This one comes closest."
+  }
 }

@@ -1,4 +1,5 @@
 // The single changes that would do the most good.
+import icons { Icon }
 import ../design
 import ../rules/advice { Change, Tip }
 import ../tips
@@ -32,12 +33,12 @@ pub view Suggestions() {
   <section class="panel suggestions screen-only" aria-busy={tips.are_stale}>
     <header>
       <h2>
-        if design.verdict.grumbling() == 0 {
-          "Could it be cheaper?"
-        } else {
-          "What would help most?"
-        }
+        if design.verdict.is_perfect() { "Could it be cheaper?" } else { "What would help most?" }
       </h2>
+      <button class="small" disabled={tips.find_cheapest.running} on.click={tips.find_cheapest()}>
+        <Icon name={icons.sparkles}/>
+        if tips.find_cheapest.running { "Trying sheds…" } else { "Find the cheapest that works" }
+      </button>
     </header>
     <div class="tips">
       for at, tip in tips.best key at { <TipButton tip={tip}/> }

@@ -29,3 +29,31 @@ test "tips for an earlier shed can't be taken" {
   wait(1s)
   expect tab.is_enabled("Build 1 cubicle")
 }
+
+test "the search builds a shed that pleases everyone" {
+  tab = open_tab("/")
+  tab.click("Find the cheapest that works")
+  wait(1s)
+  expect tab.texts(css(".verdict h2")) == ["All 20 campers get a good shower"]
+  expect tab.has_text(css(".toast"), "This is the cheapest shed that pleases everyone")
+}
+
+test "a choice that's made during the search stands" {
+  tab = open_tab("/")
+  tab.click("Find the cheapest that works")
+  expect tab.is_disabled("Trying sheds…")
+  tab.click("Cubicles: 1")
+  wait(1s)
+  expect tab.is_checked("Cubicles: 1") and tab.is_enabled("Find the cheapest that works")
+}
+
+test "the search says so when no heater fits" {
+  tab = open_tab("/")
+  for choice in ["The field", "Each hookup: 16 A", "Find the cheapest that works"] {
+    tab.click(choice)
+  }
+
+  wait(1s)
+  expect tab.has_text(css(".toast"), "No heater fits this cable")
+  expect tab.is_visible("No one change to the shed does any better.")
+}

@@ -49,8 +49,7 @@ pub fn weigh(change: Change, current: Plan, so_far: Outcome) -> Tip? {
 
   verdict = try_out(changed)
   extra_price = total_price(changed) - total_price(current)
-  is_better = (-verdict.happy, verdict.grumbling()) < (-so_far.happy, so_far.grumbling())
-  if is_better or (verdict.grumbling() == 0 and extra_price < 0) {
+  if verdict.beats(so_far) or (verdict.is_perfect() and extra_price < 0) {
     Tip { change, verdict, extra_price }
   } else {
     none

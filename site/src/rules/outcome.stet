@@ -82,3 +82,10 @@ pub fn Outcome.count(self, complaint: Complaint) -> Int {
 }
 
 pub fn Outcome.grumbling(self) -> Int { @complaints.sum(complaint => complaint.weight) }
+
+pub fn Outcome.is_perfect(self) -> Bool { @complaints.is_empty() }
+
+// More happy campers is better, and then less grumbling among the others.
+pub fn Outcome.beats(self, other: Outcome) -> Bool {
+  (@happy, -@grumbling()) > (other.happy, -other.grumbling())
+}

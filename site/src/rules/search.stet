@@ -1,0 +1,55 @@
+// The search for the cheapest shed that pleases everyone. It goes a shed at a time, cheapest first,
+// so that the page can draw in between.
+import ./choices { Shed, cubicle_counts }
+import ./equipment { ColdTank, Head, Heater, HotTank }
+import ./outcome { Outcome, try_out }
+import ./plan { Plan }
+import ./shopping { total_price }
+
+pub data Finding { shed: Shed, verdict: Outcome }
+
+// If nothing pleases everyone, `best` ends as the cheapest of those that come closest.
+pub type Search { dearest_first: List<Plan>, pub readonly best: Finding? = none }
+
+// The timers and the sink stay as they are, since those are for the farmer to decide.
+pub fn Search.new(current: Plan) -> Search {
+  plans = sheds_like(current.shed)
+    .map(shed => Plan(shed, current.field))
+    .filter(it => it.heater is not none)
+  Search { dearest_first: plans.sorted_by(it => total_price(it)).reversed() }
+}
+
+fn sheds_like(shed: Shed) -> List<Shed> {
+  var sheds = List<Shed>()
+  for heater in Heater.all {
+    for hot_tank in HotTank.all {
+      if heater.is_instant() and hot_tank != shed.hot_tank { continue }
+      for cold_tank in ColdTank.all {
+        for cubicles in cubicle_counts {
+          sheds.append(Head.all.map(head => Shed {
+            ..shed,
+            cubicles,
+            head,
+            heater,
+            hot_tank,
+            cold_tank,
+          }))
+        }
+      }
+    }
+  }
+
+  sheds
+}
+
+pub fn Search.is_over(self) -> Bool {
+  @dearest_first.is_empty() or @best?.verdict.is_perfect() == true
+}
+
+pub fn Search.try_next(edit self) {
+  if @is_over() { return }
+  next = @dearest_first.pop() else return
+  verdict = try_out(next)
+  if @best is some(best) and not verdict.beats(best.verdict) { return }
+  @best = Finding { shed: next.shed, verdict }
+}

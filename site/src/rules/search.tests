@@ -1,0 +1,35 @@
+import ./choices { Field }
+
+fn run(shed: Shed, field: Field) -> Finding? {
+  var search = Search(Plan(shed, field))
+  while not search.is_over() { search.try_next() }
+  search.best
+}
+
+// Only the instant electric heater is cheaper, and it can't warm even an eco head.
+test "five lazy campers need just one cubicle, a small tank and the smallest immersion" {
+  found = run(Shed { cubicles: 4, timer: :five, sink: :no_sink }, Field { party: 1, pace: :lazy })
+  expect found?.shed == Shed { cubicles: 1, hot_tank: :small, timer: :five, sink: :no_sink }
+}
+
+test "no cheaper shed pleases a full site than the one that's found" {
+  set_time_limit(120s)
+  found = run(Shed {}, Field {}) else panic("nothing was found")
+  expect found.verdict.happy == 20
+  expect sheds_like(Shed {}).size == 4 * 3 * (5 * 4 + 3) * 4
+
+  price = total_price(Plan(found.shed, Field {}))
+  for shed in sheds_like(Shed {}) {
+    other = Plan(shed, Field {})
+    if total_price(other) < price { expect try_out(other).happy < 20 }
+  }
+}
+
+test "if the timers rush somebody whatever is built, it settles for the rest" {
+  found = run(Shed { timer: :three }, Field { party: 1, hookup: :amps_10 })
+  expect found?.verdict.complaints == [:rushed, :rushed]
+}
+
+test "nothing is found when every heater is ruled out" {
+  expect run(Shed {}, Field { hookup: :amps_16 }) is none
+}
