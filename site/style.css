@@ -33,6 +33,8 @@ html, body { background: var(--paper) }
   p { margin: 0 }
 }
 
+.toolbar { display: flex; flex-wrap: wrap; gap: 0.15rem }
+
 .workbench {
   display: grid;
   grid-template-columns: 21.5rem minmax(0, 1fr);
@@ -156,7 +158,7 @@ html, body { background: var(--paper) }
 
 @media print {
   html, body { background: none }
-  .forms, .masthead button, .transport, .tallies, .screen-only { display: none !important }
+  .forms, .transport, .tallies, .screen-only { display: none !important }
   .masthead, .workbench { padding: 0 }
   .workbench, .results { display: block }
   .panel { border: 0 }

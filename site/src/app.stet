@@ -7,6 +7,7 @@ import ./panels/sheet { Sheet }
 import ./panels/suggestions { Suggestions }
 import ./panels/tallies { Tallies }
 import ./panels/timeline { Timeline }
+import ./panels/toolbar { Toolbar }
 import ./panels/transport { Transport }
 import ./panels/verdict { Verdict }
 import ./playback
@@ -23,6 +24,7 @@ view Page() {
       <h1>"Shower Block"</h1>
       <p>"Five pitches, one thin pipe and a modest cable. Will the hot water last?"</p>
     </hgroup>
+    <Toolbar/>
   </header>
   <main class="workbench">
     <Forms/>

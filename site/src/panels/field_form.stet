@@ -25,7 +25,7 @@ view Supply() {
         min="4"
         max="30"
         value={field.pipe_flow}
-        on.input={design.set_field(Field { ..design.field, pipe_flow: value })}
+        on.input={design.set_pipe_flow(value)}
       />
     </label>
     <small id="bucket-test">

@@ -1,5 +1,6 @@
 // All that the farmer can choose or tell us. Any mix is allowed here, and plan.stet decides what
 // can be built from it.
+import json { Json }
 import ./equipment { ColdTank, Head, Heater, HotTank, Sink, Timer }
 
 pub const pitches = 5
@@ -77,3 +78,4 @@ pub data Tariff {
 }
 
 pub data Choices { shed: Shed = Shed {}, field: Field = Field {}, tariff: Tariff = Tariff {} }
+pub Choices is Json

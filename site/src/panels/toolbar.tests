@@ -1,0 +1,79 @@
+import test_tabs { css, open_tab, wait }
+
+with test_tabs
+
+test "Undo and Redo step through the choices, and Start again can be undone too" {
+  tab = open_tab("/")
+  expect tab.is_disabled("Undo") and tab.is_disabled("Start again")
+  for step in ["Cubicles: 3", "Timers: 5 min", "Undo"] { tab.click(step) }
+  expect tab.is_checked("Cubicles: 3") and tab.is_checked("Timers: None")
+
+  for step in ["Redo", "Start again"] { tab.click(step) }
+  expect tab.is_checked("Cubicles: 2") and tab.is_disabled("Redo")
+  tab.click("Undo")
+  expect tab.is_checked("Cubicles: 3") and tab.is_checked("Timers: 5 min")
+}
+
+test "sliding the pipe's flow is one step" {
+  tab = open_tab("/")
+  tab.click("The field")
+  for flow in 15..=20 { tab.type("Water pipe", "{flow}") }
+  tab.click("Season: Easter")
+  tab.type("Water pipe", "9")
+  tab.click("Undo")
+  expect tab.value("Water pipe") == "20" and tab.is_checked("Season: Easter")
+  tab.click("Undo")
+  tab.click("Undo")
+  expect tab.value("Water pipe") == "14" and tab.is_disabled("Undo")
+}
+
+test "the design is still there after a reload" {
+  tab = open_tab("/")
+  tab.click("Heater: Heat pump")
+  tab.reload()
+  expect tab.is_checked("Heater: Heat pump")
+}
+
+test "the page still works if nothing can be saved" {
+  tab = open_tab("/")
+  tab.set_storage_full(true)
+  tab.click("Cubicles: 4")
+  expect tab.count(css(".door")) == 4
+}
+
+test "two tabs show the same design, and neither can undo the other's work" {
+  (first, second) = (open_tab("/"), open_tab("/"))
+  first.click("Cubicles: 3")
+  second.click("Timers: 5 min")
+  wait(1s)
+  expect first.is_checked("Timers: 5 min") and second.is_checked("Cubicles: 3")
+  expect first.is_disabled("Undo")
+}
+
+test "a link opens the design for the plumber, who can get his own back" {
+  farmer = open_tab("/")
+  farmer.click("Cubicles: 4")
+  farmer.click("Copy link")
+  link = farmer.copied() else panic("nothing was copied")
+  query = link.cut('?').1 else panic("the link has no design")
+
+  plumber = open_tab("/", browser: "van")
+  plumber.click("Cubicles: 1")
+  plumber.visit("/?{query}")
+  expect plumber.is_checked("Cubicles: 4")
+  plumber.click("Undo")
+  plumber.reload()
+  expect plumber.is_checked("Cubicles: 1")
+}
+
+test "a link can't smuggle in a heater that overloads the cable" {
+  tab = open_tab(`/?design={"shed":{"heater":"instant_11"}}`)
+  expect tab.has_text(css(".verdict .alert"), "The 10.8 kW instant is ruled out.")
+  expect not tab.has_text(css("#equipment"), "instant")
+}
+
+test "a damaged link changes nothing" {
+  design = each(`{"shed":{"cubicles":9}}`, `{"field":{"pipe_flow":0}}`, `{"shed`)
+  tab = open_tab("/?design={design}")
+  expect tab.has_text(css(".toast"), "That link is damaged") and tab.is_disabled("Start again")
+}
