@@ -44,6 +44,7 @@ html, body { background: var(--paper) }
 }
 
 .forms, .panel {
+  --background: var(--card);
   background: var(--card);
   border: 1px solid var(--border);
   border-radius: 14px;
@@ -148,6 +149,9 @@ html, body { background: var(--paper) }
 .stage { overflow: hidden }
 .scene { display: block; width: 100%; user-select: none }
 .results h2 { margin: 0 }
+details.panel { margin: 0; padding: 0.25rem 1.1rem }
+details.panel[open] { padding-bottom: 1rem }
+summary { font-weight: 600 }
 
 .badge[class*=complaint-] { color: var(--tone); background: color-mix(in srgb, var(--tone) 13%, transparent) }
 .complaint-cold, .complaint-lukewarm { --tone: var(--cold) }

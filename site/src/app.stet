@@ -1,7 +1,9 @@
 // The page's frame. The rules are in rules/, the drawing is in scene/ and the rest is in panels/.
 import widgets/tabs
 import widgets/toasts
+import ./panels/assumptions { Assumptions }
 import ./panels/field_form { FieldForm }
+import ./panels/register { Register }
 import ./panels/shed_form { ShedForm }
 import ./panels/sheet { Sheet }
 import ./panels/suggestions { Suggestions }
@@ -38,6 +40,12 @@ view Page() {
       <Suggestions/>
       <Tallies/>
       <Sheet/>
+      <details class="panel screen-only">
+        <summary>"Each camper's morning"</summary><Register/>
+      </details>
+      <details class="panel screen-only">
+        <summary>"How it's worked out"</summary><Assumptions/>
+      </details>
     </div>
   </main>
   <toasts.ToastList/>

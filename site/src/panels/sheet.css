@@ -9,9 +9,9 @@ li { margin-block: 0.2rem }
 .item { display: grid; line-height: 1.3 }
 .item small { font-weight: 400; color: var(--muted-foreground) }
 
-.total { display: flex; justify-content: space-between; align-items: baseline; gap: 1rem; padding: 0.5rem 0.75rem; border-top: 2px solid var(--foreground) }
+.total { display: flex; justify-content: space-between; align-items: baseline; gap: 1rem; padding: 0.5rem 0; border-top: 2px solid var(--foreground) }
 .total strong { font-size: 1.2rem }
-.caveat { padding-inline: 0.75rem; font-size: 0.85rem; color: var(--hot) }
+.caveat { font-size: 0.85rem; color: var(--hot) }
 
 .rates { display: grid; grid-template-columns: 1fr 1fr; gap: 0.6rem 0.75rem; align-items: end; margin-top: 0.9rem }
 .rates label { gap: 0.2rem; font-size: 0.8rem }
