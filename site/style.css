@@ -44,7 +44,6 @@ html, body { background: var(--paper) }
 }
 
 .forms, .panel {
-  --background: var(--card);
   background: var(--card);
   border: 1px solid var(--border);
   border-radius: 14px;
@@ -148,6 +147,10 @@ html, body { background: var(--paper) }
 .results { display: grid; grid-template-columns: minmax(0, 1fr); gap: 1.25rem }
 .stage { overflow: hidden }
 .scene { display: block; width: 100%; user-select: none }
+.picture .zoomable-buttons { inset: 0.5rem auto auto 0.5rem }
+.picture .zoomable-buttons [aria-disabled=true], .gist { display: none }
+.panel tr:not(:hover) { --row-background: var(--card) }
+.panel td.wrap { min-width: 6rem }
 .results h2 { margin: 0 }
 details.panel { margin: 0; padding: 0.25rem 1.1rem }
 details.panel[open] { padding-bottom: 1rem }
@@ -158,11 +161,33 @@ summary { font-weight: 600 }
 .complaint-weak, .complaint-unserved { --tone: var(--hot) }
 .complaint-long_wait, .complaint-rushed { --tone: var(--queue) }
 
+/* On a narrow screen it's all one column, and the drawing stays in view above the choices. */
+
+@media screen and (max-width: 62rem) {
+  .masthead { padding-inline: 1rem }
+  .workbench { display: flex; flex-direction: column; align-items: stretch; gap: 0; padding-inline: 0 }
+  .results, .stage { display: contents }
+  .stage > * { order: -1; background: var(--card) }
+  .forms, .results > :not(.stage) { margin: 0.75rem 0.5rem 0 !important }
+  .forms { position: static; max-height: none; padding-inline: 0.6rem }
+  .tile { padding-block: 0.55rem }
+}
+
+@media screen and (max-width: 62rem) and (max-aspect-ratio: 4/5) {
+  .picture { position: sticky; top: 0; z-index: 5 }
+  .gist { display: block; margin: 0; padding: 0.2rem; background: var(--primary); color: var(--primary-foreground); font-size: 0.85rem; font-weight: 600; text-align: center }
+  html { scroll-padding-top: calc(40vw + 2rem) }
+}
+
+@media (max-width: 25rem) {
+  .toolbar svg { display: none }
+}
+
 /* On paper, it's the verdict, the drawing and the plumber's sheet. */
 
 @media print {
   html, body { background: none }
-  .forms, .transport, .tallies, .screen-only { display: none !important }
+  .forms, .transport, .tallies, .screen-only, .zoomable-buttons { display: none !important }
   .masthead, .workbench { padding: 0 }
   .workbench, .results { display: block }
   .panel { border: 0 }

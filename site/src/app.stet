@@ -1,8 +1,11 @@
 // The page's frame. The rules are in rules/, the drawing is in scene/ and the rest is in panels/.
+import extra/zoomable { Zoomable }
 import widgets/tabs
 import widgets/toasts
+import ./design
 import ./panels/assumptions { Assumptions }
 import ./panels/field_form { FieldForm }
+import ./panels/fold { Fold }
 import ./panels/register { Register }
 import ./panels/shed_form { ShedForm }
 import ./panels/sheet { Sheet }
@@ -14,6 +17,7 @@ import ./panels/transport { Transport }
 import ./panels/verdict { Verdict }
 import ./playback
 import ./scene/scene { Scene }
+import ./words { headline }
 
 table Form | label: Str {
   shed     | "The shed"
@@ -33,22 +37,26 @@ view Page() {
     <div class="results">
       <section class="panel stage" aria-label="The morning">
         <Verdict/>
-        <Scene now={playback.now}/>
+        <Picture/>
         <Transport/>
         <Timeline/>
       </section>
       <Suggestions/>
       <Tallies/>
       <Sheet/>
-      <details class="panel screen-only">
-        <summary>"Each camper's morning"</summary><Register/>
-      </details>
-      <details class="panel screen-only">
-        <summary>"How it's worked out"</summary><Assumptions/>
-      </details>
+      <Fold name="register" title="Each camper's morning"><Register/></Fold>
+      <Fold name="assumptions" title="How it's worked out"><Assumptions/></Fold>
     </div>
   </main>
   <toasts.ToastList/>
+}
+
+// On a phone the verdict scrolls away as she chooses, so the picture carries its gist.
+view Picture() {
+  <div class="picture">
+    <Zoomable label="The shed"><Scene now={playback.now}/></Zoomable>
+    <p class="gist" aria-hidden="true">{headline(design.verdict)}</p>
+  </div>
 }
 
 view Forms() {

@@ -42,3 +42,34 @@ test "the pipe's flow is explained with a bucket" {
   expect tab.texts(css("output")) == ["20 L/min"]
   expect tab.has_text(css("#bucket-test"), "in 30 seconds")
 }
+
+test "the page fits a phone, and the drawing stays in view while she chooses" {
+  tab = open_tab("/")
+  tab.resize(360, 740)
+  tab.click("Heater: LPG boiler")
+  tab.click("Washing-up sink: Cold tap")
+  expect tab.bounding_box(css(".picture")).y == 0.0
+  expect tab.texts(css(".gist")) == tab.texts(css(".verdict h2"))
+
+  for step in ["The field", "Each camper's morning"] { tab.click(step) }
+  expect not tab.overflows_horizontally(css("html"))
+  cost = tab.bounding_box(css("#running-cost table"))
+  expect cost.x + cost.width <= 345.0
+}
+
+test "a section that's open stays open over a reload, and the page stays still" {
+  tab = open_tab("/")
+  tab.resize(1280, 720)
+  expect not tab.is_visible("A good shower")
+  for step in ["How it's worked out", "Washing-up sink: None"] { tab.click(step) }
+  tab.reload()
+  expect tab.is_visible("A good shower")
+  tab.click("Slow")
+}
+
+test "clicking about at random breaks nothing" {
+  set_time_limit(120s)
+  tab = open_tab("/")
+  tab.set_frame_rate(4)
+  tab.run_random_steps(120)
+}

@@ -35,7 +35,7 @@ pub fn amount_used(charge: Charge) -> Text {
   match charge.meter {
     :water => "{charge.used.with_commas()} L"
     :electricity => "{kilowatt_hours} kWh"
-    :lpg => "{kilowatt_hours} kWh of LPG"
+    :lpg => "{kilowatt_hours} kWh LPG"
   }
 }
 

@@ -51,7 +51,7 @@ pub action find_cheapest() {
 fn announcement(finding: Finding?) -> Text {
   found = finding else return "No heater fits this cable, so there's nothing to try."
   if found.verdict.is_perfect() {
-    "This is the cheapest shed that pleases everyone, with your timers and sink."
+    "This is the cheapest shed to buy that pleases everyone, with your timers and sink."
   } else {
     "No shed pleases everyone with this field, timers and sink. This one comes closest."
   }

@@ -35,7 +35,7 @@ test "the search builds a shed that pleases everyone" {
   tab.click("Find the cheapest that works")
   wait(1s)
   expect tab.texts(css(".verdict h2")) == ["All 20 campers get a good shower"]
-  expect tab.has_text(css(".toast"), "This is the cheapest shed that pleases everyone")
+  expect tab.has_text(css(".toast"), "This is the cheapest shed to buy that pleases everyone")
 }
 
 test "a choice that's made during the search stands" {

@@ -45,3 +45,8 @@ input { position: absolute; inset: 0 -8px; width: calc(100% + 16px); height: 100
 
 .hours { position: relative; grid-column: 2; height: 1.5rem }
 .hours span { position: absolute; top: 0.4rem; translate: -50%; font-size: 0.75rem; color: var(--muted-foreground) }
+
+@media (max-width: 30rem) {
+  .timeline { grid-template-columns: 4.6rem minmax(0, 1fr); padding-top: 0.9rem }
+  .hours span:nth-child(even) { display: none }
+}

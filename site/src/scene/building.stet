@@ -36,7 +36,7 @@ pub view Building(shed: Shed) {
     height={inside}
     fill="url(#boards)"
   />
-  <Sign x={(left + plant_left) / 2 + 10}/>
+  <Sign x={(left + plant_left) / 2 + 24}/>
   for cubicle in 1..=shed.cubicles {
     <rect
       x={left + cubicle * cubicle_width - 2}

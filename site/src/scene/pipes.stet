@@ -30,6 +30,7 @@ pub view Pipework(now: Morning) {
   is_blending = now.temperature is not none
   bore = 2.5 + F64(plan.field.pipe_flow) / 5.0
 
+  if plan.shed.sink.bowls > 0 { <SinkBranch now={now} cold={cold}/> }
   if plan.shed.has_pump() {
     pump = plant.pump_x(plan.shed.cold_tank)
     <Pipe
@@ -84,27 +85,25 @@ pub view Pipework(now: Morning) {
   <text x="12" y={main_depth - 7} font-size="11" fill="#d6e8f7">
     "Pipe from the farm, {plan.field.pipe_flow} L/min"
   </text>
-  if plan.shed.sink.bowls > 0 { <SinkBranch now={now} cold={cold}/> }
   <Gauge pressure={now.pressure}/>
   <Cable plan={plan}/>
 }
 
-// A hot tap carries on from the showers' pipe, and a cold one comes straight up from the main.
+// A hot tap carries on from the showers' pipe, and a cold one branches off before the mixing valve.
 view SinkBranch(now: Morning, cold: Int) {
   shed = now.plan.shed
-  drop = layout.wall_left(shed) - 8
-  is_flowing = now.campers.any(camper => camper.stage == :washing_up)
-
-  if shed.sink.is_hot {
-    <Pipe
-      path="M{layout.cubicle_middle(shed, 0)} {rail}H{drop + 17}v24H{drop}V308H{layout.bowl_middle(shed, shed.sink.bowls - 1)}"
-      temperature={now.temperature else cold}
-      is_flowing={is_flowing}
-      bore={3.5}
-    />
+  start = if shed.sink.is_hot {
+    "M{layout.cubicle_middle(shed, 0)} {rail}"
   } else {
-    <Pipe path="M{drop} {main_depth}V308" temperature={cold} is_flowing={is_flowing} bore={3.5}/>
+    "M{valve_x + 6} {rail}v-10"
   }
+
+  <Pipe
+    path="{start}H{layout.wall_left(shed) + 9}V202h-17V308H{layout.bowl_middle(shed, shed.sink.bowls - 1)}"
+    temperature={if shed.sink.is_hot { now.temperature else cold } else { cold }}
+    is_flowing={now.campers.any(camper => camper.stage == :washing_up)}
+    bore={3.5}
+  />
 }
 
 // The needle sweeps 240 degrees for three bar, and the red is where a shower turns weak.
