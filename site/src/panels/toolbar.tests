@@ -29,9 +29,9 @@ test "sliding the pipe's flow is one step" {
 
 test "the design is still there after a reload" {
   tab = open_tab("/")
-  tab.click("Heater: Heat pump")
+  tab.click("Heater: 2.8 kW heat pump")
   tab.reload()
-  expect tab.is_checked("Heater: Heat pump")
+  expect tab.is_checked("Heater: 2.8 kW heat pump")
 }
 
 test "the page still works if nothing can be saved" {

@@ -36,6 +36,6 @@ test "losing the heater is explained, until one that fits is picked" {
     "The 3 kW immersion is ruled out. It needs 13.0 A, and the cable has 12.3 A left.",
   )
   tab.click("The shed")
-  tab.click("Heater: Heat pump")
+  tab.click("Heater: 2.8 kW heat pump")
   expect tab.count(css(".verdict .alert")) == 0
 }

@@ -21,14 +21,14 @@ pub type HeaterKind = immersion | heat_pump | gas_boiler | electric_instant | ga
 // gives. `efficiency` is that heat as a percentage of the electricity or gas that's paid for.
 pub table Heater | label: Str | kind: HeaterKind | load: Int | output: Int | efficiency: Int
     | price: Int {
-  immersion_3 | "3 kW immersion"  | :immersion        | 3000   | 3000   | 100 | 60
-  immersion_6 | "6 kW immersion"  | :immersion        | 6000   | 6000   | 100 | 190
-  immersion_9 | "9 kW immersion"  | :immersion        | 9000   | 9000   | 100 | 340
-  heat_pump   | "Heat pump"       | :heat_pump        | 1000   | 2800   | 280 | 1900
-  instant_7   | "7.2 kW instant"  | :electric_instant | 7200   | 7200   | 100 | 220
-  instant_11  | "10.8 kW instant" | :electric_instant | 10_800 | 10_800 | 100 | 280
-  gas_boiler  | "LPG boiler"      | :gas_boiler       | 120    | 12_000 | 88  | 1600
-  gas_instant | "LPG instant"     | :gas_instant      | 80     | 20_000 | 82  | 1250
+  immersion_3 | "3 kW immersion"   | :immersion        | 3000   | 3000   | 100 | 60
+  immersion_6 | "6 kW immersion"   | :immersion        | 6000   | 6000   | 100 | 190
+  immersion_9 | "9 kW immersion"   | :immersion        | 9000   | 9000   | 100 | 340
+  heat_pump   | "2.8 kW heat pump" | :heat_pump        | 1000   | 2800   | 280 | 1900
+  instant_7   | "7.2 kW instant"   | :electric_instant | 7200   | 7200   | 100 | 220
+  instant_11  | "10.8 kW instant"  | :electric_instant | 10_800 | 10_800 | 100 | 280
+  gas_boiler  | "LPG boiler"       | :gas_boiler       | 120    | 12_000 | 88  | 1600
+  gas_instant | "LPG instant"      | :gas_instant      | 80     | 20_000 | 82  | 1250
 }
 
 pub fn Heater.is_instant(self) -> Bool { @kind is :electric_instant | :gas_instant }

@@ -18,7 +18,7 @@ test "a shed with everything lists everything, with a head and a timer for each 
     "3 Shower cubicle 1140",
     "3 Eco shower head 135",
     "3 Shower timer 285",
-    "1 Heat pump 1900",
+    "1 2.8 kW heat pump 1900",
     "1 Hot tank 590",
     "1 Mixing valve 120",
     "1 Cold tank 160",
