@@ -147,6 +147,7 @@ html, body { background: var(--paper) }
 .results { display: grid; grid-template-columns: minmax(0, 1fr); gap: 1.25rem }
 .stage { overflow: hidden }
 .scene { display: block; width: 100%; user-select: none }
+.is-paused .scene * { animation-play-state: paused !important }
 .picture .zoomable-buttons { inset: 0.5rem auto auto 0.5rem }
 .picture .zoomable-buttons [aria-disabled=true], .gist { display: none }
 .panel tr:not(:hover) { --row-background: var(--card) }

@@ -53,7 +53,7 @@ view Page() {
 
 // On a phone the verdict scrolls away as she chooses, so the picture carries its gist.
 view Picture() {
-  <div class="picture">
+  <div class="picture" class.is-paused={not playback.is_playing}>
     <Zoomable label="The shed"><Scene now={playback.now}/></Zoomable>
     <p class="gist" aria-hidden="true">{headline(design.verdict)}</p>
   </div>
