@@ -48,9 +48,14 @@ pub fn Morning.is_over(self) -> Bool { @tick >= last_tick }
 
 // Every moment from seven o'clock to ten, so that a moment's position is its tick.
 pub fn record(plan: Plan) -> List<Morning> {
+  claim result.size == last_tick + 1
+  claim every tick, moment in result { moment.tick == tick and identical(moment.plan, plan) }
+
   var morning = Morning(plan)
   var moments: List<Morning> = [morning]
   while not morning.is_over() {
+    invariant moments.size == morning.tick + 1 and morning.tick <= last_tick
+
     morning.advance()
     moments.push(morning)
   }
