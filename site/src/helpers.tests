@@ -25,3 +25,12 @@ pub fn open_small_morning() -> BrowserTab {
 
   tab
 }
+
+// The same with two cubicles and 12 litre heads. Bethan and Dai are both under the water from 7:38
+// to 7:40:30, when the pressure falls to 3 / (1 + 3 × (24/14)²) bar, which is 0.30.
+pub fn open_weak_morning() -> BrowserTab {
+  tab = open_small_morning()
+  for choice in ["Cubicles: 2", "Shower heads: Drench", "Hot tank: 500 L"] { tab.click(choice) }
+
+  tab
+}

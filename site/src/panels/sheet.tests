@@ -86,3 +86,9 @@ test "the download has the whole sheet" {
 
     """
 }
+
+test "a shed that leaves campers unwashed isn't passed off as cheap" {
+  tab = open_tab(`/?design={"shed":{"cubicles":1,"heater":"gas_instant"},"field":{"party":6}}`)
+  expect tab.texts(css(".caveat"))
+    == ["This is low, since it leaves out the showers that hadn't been had by ten."]
+}

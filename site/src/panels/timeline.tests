@@ -1,5 +1,5 @@
 import test_tabs { css, open_tab, wait }
-import ../helpers { open_small_morning }
+import ../helpers { open_small_morning, open_weak_morning }
 
 with test_tabs
 
@@ -44,4 +44,10 @@ test "picking a time stops the clock, which then plays on from there" {
   tab.click("Play on")
   wait(1200ms)
   expect tab.texts(css(".clock")) == ["9:03"]
+}
+
+test "the pressure is drawn as trouble just while it's weak, and the page opens on that" {
+  tab = open_weak_morning()
+  expect tab.attribute(css("svg.lane-pressure .trouble"), "d") == "M0 0H228V30H243V0H1081V0z"
+  expect tab.texts(css(".clock")) == ["7:38"]
 }

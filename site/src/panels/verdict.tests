@@ -1,5 +1,5 @@
 import test_tabs { css, open_tab, role }
-import ../helpers { open_small_morning }
+import ../helpers { open_small_morning, open_weak_morning }
 
 with test_tabs
 
@@ -38,4 +38,17 @@ test "losing the heater is explained, until one that fits is picked" {
   tab.click("The shed")
   tab.click("Heater: 2.8 kW heat pump")
   expect tab.count(css(".verdict .alert")) == 0
+}
+
+test "the two who share the pipe get weak showers, and the weakest is the one that's shown" {
+  tab = open_weak_morning()
+  expect tab.texts(css(".verdict .badge")) == ["weak × 2"]
+  expect tab.texts(css(".is-bad")) == ["0.30 bar"]
+}
+
+test "Easter's colder mains turn lukewarm showers cold, at the same times" {
+  tab = open_small_morning()
+  for choice in ["Heater: 7.2 kW instant", "The field", "Season: Easter"] { tab.click(choice) }
+  expect tab.texts(css(".verdict .badge")) == ["cold × 5"]
+  expect tab.texts(css(".is-bad")) == ["7:21, Alun"] and tab.texts(css(".temperature")) == ["25 °C"]
 }

@@ -1,4 +1,5 @@
 import test_tabs { css, open_tab }
+import ../helpers { open_small_morning, open_weak_morning }
 
 with test_tabs
 
@@ -50,4 +51,18 @@ test "there's a sink for each bowl" {
   expect tab.count(css(".sink")) == 2
   tab.click("Washing-up sink: None")
   expect tab.count(css(".sink")) == 0
+}
+
+test "two who shower at once stand in a cubicle each, and both feel the pressure fall" {
+  tab = open_weak_morning()
+  tab.type("Time of day", "39")
+  expect tab.count(css(`.camper.showering[style*="translate(603px"]`)) == 1
+  expect tab.count(css(`.camper.showering[style*="translate(691px"]`)) == 1
+  expect tab.texts(css(".bubble text")) == ["A dribble!", "A dribble!"]
+}
+
+test "after one shower, the tank's label is for its top, which is still hot" {
+  tab = open_small_morning()
+  tab.type("Time of day", "26")
+  expect tab.texts(css(".hot-tank text")) == ["60 °C", "210 L"]
 }
