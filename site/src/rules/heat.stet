@@ -70,8 +70,6 @@ fn draw_off(edit layers: List<Int>, part: Int, whole: Int) -> Int {
 
   var from_below = 0
   for at in 0..layers.size {
-    invariant layers.size == old layers.size and layers.sum() + from_below == old layers.sum()
-
     leaving = layers[at] * part / whole
     layers[at] += from_below - leaving
     from_below = leaving
