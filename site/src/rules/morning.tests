@@ -23,6 +23,26 @@ test "one cubicle takes them in the order that they came" {
   expect morning.campers.map(camper => camper.waited * 10) == [0, 0, 540, 390, 550]
 }
 
+// With a cubicle each, they reach the sink 24 minutes plus their shower after they came. So Bethan
+// is there from 8:03:30 to 8:07:30, and Dai comes at 8:05.
+test "a second bowl lets Dai wash up beside Bethan, where with one he waits for her" {
+  shed = Shed { cubicles: 4, sink: :double }
+  field = Field { party: 1, pipe_flow: 30, pace: :rush }
+  five_past_eight = 65 * 6
+
+  two = record(Plan(shed, field))[five_past_eight]
+  expect (two.campers[1].stage, two.campers[1].place) == (:washing_up, 0)
+  expect (two.campers[3].stage, two.campers[3].place) == (:washing_up, 1)
+
+  // Two 6 litre taps on a 30 litre pipe leave 3 × (1 − 4/25) bar.
+  expect two.pressure == 252
+
+  one = record(Plan(Shed { ..shed, sink: :single }, field))
+  expect one[five_past_eight].campers[3].stage == :queueing_for_sink
+  expect one[five_past_eight + 14].campers[3].stage == :queueing_for_sink
+  expect one[five_past_eight + 15].campers[3].stage == :washing_up
+}
+
 test "one cubicle can't get thirty through by ten" {
   count = at_ten(Shed { cubicles: 1 }, Field { party: 6 }).headcount()
   expect count.in_cubicles == 1 and count.queueing > 10 and count.in_tents == 0
@@ -36,7 +56,7 @@ test "a cold tank holds the pressure up until it runs dry" {
   expect moments[last_tick].water.fall() == 0
 }
 
-test "nobody shares a place, jumps the queue or waits beside an empty cubicle" (
+test "nobody shares a place, jumps the queue or waits beside an empty cubicle or bowl" (
   shed: Shed,
   field: Field,
 ) {
@@ -49,6 +69,9 @@ test "nobody shares a place, jumps the queue or waits beside an empty cubicle" (
       morning.campers.filter(camper => camper.stage == :washing_up).map(camper => camper.place)
     expect Set.of(cubicles).size == cubicles.size and cubicles.all(place => place < shed.cubicles)
     expect Set.of(bowls).size == bowls.size and bowls.all(place => place < shed.sink.bowls)
+    if morning.campers.any(camper => camper.stage == :queueing_for_sink) {
+      expect bowls.size == shed.sink.bowls
+    }
 
     first = morning.campers
         .filter(camper => camper.stage == :queueing)

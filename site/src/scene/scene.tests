@@ -53,6 +53,17 @@ test "there's a sink for each bowl" {
   expect tab.count(css(".sink")) == 0
 }
 
+// With a cubicle each, Bethan washes up from 8:03:30, and Dai from 8:05.
+test "both bowls run when two come to wash up" {
+  tab = open_small_morning()
+  for choice in ["Cubicles: 4", "Washing-up sink: Two, hot"] { tab.click(choice) }
+  tab.type("Time of day", "66")
+  expect tab.count(css(".sink .spray")) == 2 and tab.count(css(".camper.queueing_for_sink")) == 0
+
+  tab.click("Washing-up sink: Hot tap")
+  expect tab.count(css(".sink .spray")) == 1 and tab.count(css(".camper.queueing_for_sink")) == 1
+}
+
 test "two who shower at once stand in a cubicle each, and both feel the pressure fall" {
   tab = open_weak_morning()
   tab.type("Time of day", "39")
