@@ -73,7 +73,7 @@ pub fn questions(built: Plan) -> List<Text> {
     }
   }
 
-  if built.hot_tank() is not none {
+  if built.hot_tank is not none {
     asked.push("Does the hot tank need G3 sign-off, and how do we keep it clear of legionella?")
   }
 

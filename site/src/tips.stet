@@ -2,25 +2,29 @@
 import widgets/toasts
 import ./design
 import ./rules/advice { Tip, changes, weigh }
-import ./rules/plan { Plan }
+import ./rules/choices { Field, Shed }
 import ./rules/search { Finding, Search }
 
 const most_tips = 3
 const sheds_between_frames = 15
 
 pub var best: List<Tip> = []
-var tried_for: Plan? = none
+var tried_for: (Shed, Field)? = none
+
+// The plan isn't enough to go by, since a change may bring back a heater that it has ruled out.
+live asked = (design.shed, design.field)
 
 // The old tips stay on show until the new ones are ready, but mustn't be taken.
-pub live are_stale = @tried_for != design.built
+pub live are_stale = @tried_for != @asked
 
 task try_changes {
-  restart on design.built
+  restart on @asked
 
   await sleep(200ms)
   var found = List<Tip>()
   for alternatives in changes() {
-    tips = alternatives.filter_map(change => weigh(change, design.built, design.verdict))
+    tips =
+      alternatives.filter_map(change => weigh(change, design.shed, design.field, design.verdict))
     if tips.min_by(tip => tip.rank()) is some(tip) { found.push(tip) }
     await sleep(1ms)
   }
@@ -28,20 +32,20 @@ task try_changes {
   found.sort_by(tip => tip.rank())
   found.truncate(most_tips)
   @best = found
-  @tried_for = design.built
+  @tried_for = @asked
 }
 
 pub action find_cheapest() {
   skip if running
 
-  began_with = copy design.built
-  var search = Search(began_with)
+  began_with = copy @asked
+  var search = Search(design.shed, design.field)
   while not search.is_over() {
     for _ in 0..sheds_between_frames { search.try_next() }
     await sleep(1ms)
 
     // She has chosen something else meanwhile, which the search mustn't undo.
-    if design.built != began_with { return }
+    if @asked != began_with { return }
   }
 
   toasts.show(announcement(search.best), duration: 8s)

@@ -30,6 +30,21 @@ test "tips for an earlier shed can't be taken" {
   expect tab.is_enabled("Build 1 cubicle")
 }
 
+// Both heaters are ruled out, so the two sheds are built alike. But without the pump, 40 amps would
+// carry the immersion.
+test "the tips are tried again when one heater that's ruled out gives way to another" {
+  field = `"field":{"cable":"amps_40","hookups":0}`
+  tab = open_tab(`/?design={"shed":{"heater":"instant_11","cold_tank":"small"},` + field + "}")
+  tab.visit(`/?design={"shed":{"heater":"immersion_9","cold_tank":"small"},` + field + "}")
+  wait(1s)
+  expect tab.is_enabled("Do without a cold tank")
+
+  tab.click("Undo")
+  expect tab.is_disabled("Do without a cold tank")
+  wait(1s)
+  expect not tab.is_visible("Do without a cold tank")
+}
+
 test "the search builds a shed that pleases everyone" {
   tab = open_tab("/")
   tab.click("Find the cheapest that works")

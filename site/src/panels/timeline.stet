@@ -8,7 +8,7 @@ import ./lanes { Lane }
 fn across(tick: Int) -> F64 { F64(tick) * 100.0 / F64(last_tick) }
 
 pub view Timeline() {
-  live shown = Lane.all.filter(lane => lane != :cold_tank or design.shed.has_pump())
+  live shown = Lane.all.filter(lane => lane != :cold_tank or design.built.shed.has_pump())
 
   <div class="timeline">
     <dl>

@@ -1,5 +1,5 @@
 // Better sheds for the same field, found by running the morning through each of them.
-import ./choices { Cubicles, Shed, cubicle_counts }
+import ./choices { Cubicles, Field, Shed, cubicle_counts }
 import ./equipment { ColdTank, Head, Heater, HotTank, Timer }
 import ./outcome { Outcome, try_out }
 import ./plan { Plan }
@@ -43,12 +43,13 @@ pub data Tip { change: Change, verdict: Outcome, extra_price: Int }
 pub fn Tip.rank(self) -> (Int, Int, Int) { (-@verdict.happy, @verdict.grumbling(), @extra_price) }
 
 // A change is worth a tip if it pleases the campers more, or keeps them all pleased for less money.
-pub fn weigh(change: Change, current: Plan, so_far: Outcome) -> Tip? {
-  changed = Plan(change.applied_to(current.shed), current.field)
-  if changed.heater is none or changed.shed == current.shed { return none }
+pub fn weigh(change: Change, shed: Shed, field: Field, so_far: Outcome) -> Tip? {
+  asked = change.applied_to(shed)
+  changed = Plan(asked, field)
+  if changed.heater is none or asked == shed { return none }
 
   verdict = try_out(changed)
-  extra_price = total_price(changed) - total_price(current)
+  extra_price = total_price(changed) - total_price(Plan(shed, field))
   if verdict.beats(so_far) or (verdict.is_perfect() and extra_price < 0) {
     Tip { change, verdict, extra_price }
   } else {

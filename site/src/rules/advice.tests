@@ -1,8 +1,5 @@
-import ./choices { Field }
-
 fn tip(change: Change, shed: Shed, field: Field) -> Tip? {
-  current = Plan(shed, field)
-  weigh(change, current, try_out(current))
+  weigh(change, shed, field, try_out(Plan(shed, field)))
 }
 
 const few = Field { party: 1, pace: :lazy }

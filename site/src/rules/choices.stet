@@ -53,8 +53,6 @@ pub data Shed {
   sink: Sink = :single,
 }
 
-pub fn Shed.has_pump(self) -> Bool { @cold_tank != :no_tank }
-
 pub data Field {
   pipe_flow: PipeFlow = 14,
   cable: Cable = :amps_63,

@@ -29,7 +29,7 @@ pub type HotWater {
 // The tank has heated right through overnight.
 pub fn HotWater.new(plan: Plan) -> HotWater {
   mains = plan.field.season.mains_degrees * 10
-  layer_size = (plan.hot_tank()?.litres else 0) * 1000 / layer_count
+  layer_size = (plan.hot_tank?.litres else 0) * 1000 / layer_count
   full = joules(layer_size, thermostat - mains)
   HotWater {
     mains,

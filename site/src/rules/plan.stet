@@ -1,37 +1,57 @@
 // What gets built from the farmer's choices. The morning, the drawing and the equipment list all
 // take a Plan, and a Plan can't hold a heater that would overload the cable.
-import ./choices { Field, Shed }
-import ./equipment { Heater, HotTank, lights_load, pump_load }
+import ./choices { Cubicles, Field, Shed }
+import ./equipment { ColdTank, Head, Heater, HotTank, Sink, Timer, lights_load, pump_load }
 
 pub const volts = 230
 
-// `shed.heater` is the one that she asked for, and `heater` is the one that's fitted.
-pub type Plan { pub readonly shed: Shed, pub readonly field: Field, pub readonly heater: Heater? }
-  claim if @heater is some(fitted) { not overloads(fitted, @shed, @field) }
+// The parts of a shed that are always built as she chose them.
+pub data Fittings { cubicles: Cubicles, head: Head, timer: Timer, cold_tank: ColdTank, sink: Sink }
+
+pub fn Fittings.has_pump(self) -> Bool { @cold_tank != :no_tank }
+
+// `heater` and `hot_tank` are the ones that are fitted. Those that she asked for aren't kept, so
+// that nothing which is made from a Plan can use them by mistake.
+pub type Plan {
+  pub readonly shed: Fittings,
+  pub readonly field: Field,
+  pub readonly heater: Heater?,
+  pub readonly hot_tank: HotTank?,
+}
+  claim if @heater is some(fitted) { not overloads(fitted, @shed.cold_tank, @field) }
+  // There's a hot tank just when there's a heater that needs one.
+  claim (@hot_tank is not none) == (@heater is some(fitted) and not fitted.is_instant())
 
 // The rule, with every hookup at its full rating and all of the shed switched on.
-spec fn overloads(heater: Heater, shed: Shed, field: Field) -> Bool {
-  pump = if shed.cold_tank == :no_tank { 0 } else { pump_load }
+pub spec fn overloads(heater: Heater, cold_tank: ColdTank, field: Field) -> Bool {
+  pump = if cold_tank == :no_tank { 0 } else { pump_load }
   field.hookups * field.hookup.amps * 230 + lights_load + pump + heater.load
     > field.cable.amps * 230
 }
 
-pub fn Plan.new(shed: Shed, field: Field) -> Plan {
-  claim result.shed == shed and result.field == field
-  claim (result.heater is none) == overloads(shed.heater, shed, field)
-  claim result.heater is none or result.heater == shed.heater
+pub fn Plan.new(asked: Shed, field: Field) -> Plan {
+  claim (result.heater is none) == overloads(asked.heater, asked.cold_tank, field)
+  claim result.heater is none or result.heater == asked.heater
+  claim result.hot_tank is none or result.hot_tank == asked.hot_tank
 
-  Plan {
-    shed,
-    field,
-    heater: if budget(shed, field).allows(shed.heater) { shed.heater } else { none },
+  // All the rest is as she asked.
+  claim result.field == field and result.shed.cubicles == asked.cubicles
+  claim result.shed.head == asked.head and result.shed.timer == asked.timer
+  claim result.shed.cold_tank == asked.cold_tank and result.shed.sink == asked.sink
+
+  Shed { cubicles, head, timer, heater, hot_tank, cold_tank, sink } = asked
+  shed = Fittings { cubicles, head, timer, cold_tank, sink }
+  if not budget(shed, field).allows(heater) {
+    return Plan { shed, field, heater: none, hot_tank: none }
   }
+
+  Plan { shed, field, heater, hot_tank: if heater.is_instant() { none } else { hot_tank } }
 }
 
 // How the cable is shared out before any heater is added, in watts.
 pub data Budget { cable: Int, hookups: Int, lights_and_pump: Int }
 
-pub fn budget(shed: Shed, field: Field) -> Budget {
+fn budget(shed: Fittings, field: Field) -> Budget {
   Budget {
     cable: field.cable.amps * volts,
     hookups: field.hookups * field.hookup.amps * volts,
@@ -57,15 +77,9 @@ pub fn Plan.load(self) -> Int {
 // The hookups, the lights and the pump can be too much by themselves.
 pub fn Plan.is_overloaded(self) -> Bool { @budget().spare() < 0 }
 
-// This is none where there's no heater, or an instant one.
-pub fn Plan.hot_tank(self) -> HotTank? {
-  heater = try @heater
-  if heater.is_instant() { none } else { @shed.hot_tank }
-}
-
 // The list of heaters greys out just those that a Plan would refuse.
-pub proof fn only_overloads_are_ruled_out(heater: Heater, shed: Shed, field: Field) {
-  claim budget(shed, field).allows(heater) == not overloads(heater, shed, field)
+pub proof fn only_overloads_are_ruled_out(heater: Heater, plan: Plan) {
+  claim plan.budget().allows(heater) == not overloads(heater, plan.shed.cold_tank, plan.field)
 }
 
 // The harm, put without the `load` column in case that's wrong: an electric heater never gives more

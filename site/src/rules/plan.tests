@@ -3,7 +3,7 @@ fn allowed(shed: Shed, field: Field) -> List<Heater> {
 }
 
 test "63 amps, less five 6 amp hookups and the lights, leaves 7,440 watts" {
-  expect budget(Shed {}, Field {}).spare() == 7440
+  expect Plan(Shed {}, Field {}).budget().spare() == 7440
   expect allowed(Shed {}, Field {})
     == [:immersion_3, :immersion_6, :heat_pump, :instant_7, :gas_boiler, :gas_instant]
 }
@@ -24,7 +24,7 @@ test "gas heaters need a little power, so they go too once the hookups take it a
 }
 
 test "only a heater that's fitted and isn't instant has a hot tank" {
-  expect Plan(Shed {}, Field {}).hot_tank() == some(:medium)
-  expect Plan(Shed { heater: :gas_instant }, Field {}).hot_tank() is none
-  expect Plan(Shed { heater: :immersion_9 }, Field {}).hot_tank() is none
+  expect Plan(Shed {}, Field {}).hot_tank == some(:medium)
+  expect Plan(Shed { heater: :gas_instant }, Field {}).hot_tank is none
+  expect Plan(Shed { heater: :immersion_9 }, Field {}).hot_tank is none
 }

@@ -24,7 +24,7 @@ pub fn daily_charges(end: Morning, tariff: Tariff) -> List<Charge> {
   var charges: List<Charge> = [charge("Water", :water, litres, tariff)]
   if end.plan.heater is some(heater) {
     charges.push(heating("Heating the water", heater, heat, tariff))
-    if end.plan.hot_tank() is some(tank) {
+    if end.plan.hot_tank is some(tank) {
       charges.push(heating("Keeping the tank hot", heater, tank.daily_loss, tariff))
     }
   }

@@ -1,6 +1,6 @@
 // The search for the cheapest shed that pleases everyone. It goes a shed at a time, cheapest first,
 // so that the page can draw in between.
-import ./choices { Shed, cubicle_counts }
+import ./choices { Field, Shed, cubicle_counts }
 import ./equipment { ColdTank, Head, Heater, HotTank }
 import ./outcome { Outcome, try_out }
 import ./plan { Plan }
@@ -9,14 +9,15 @@ import ./shopping { total_price }
 pub data Finding { shed: Shed, verdict: Outcome }
 
 // If nothing pleases everyone, `best` ends as the cheapest of those that come closest.
-pub type Search { dearest_first: List<Plan>, pub readonly best: Finding? = none }
+pub type Search { field: Field, dearest_first: List<Shed>, pub readonly best: Finding? = none }
 
 // The timers and the sink stay as they are, since those are for the farmer to decide.
-pub fn Search.new(current: Plan) -> Search {
-  plans = sheds_like(current.shed)
-    .map(shed => Plan(shed, current.field))
-    .filter(it => it.heater is not none)
-  Search { dearest_first: plans.sorted_by(it => total_price(it)).reversed() }
+pub fn Search.new(current: Shed, field: Field) -> Search {
+  sheds = sheds_like(current).filter(shed => Plan(shed, field).heater is not none)
+  Search {
+    field,
+    dearest_first: sheds.sorted_by(shed => total_price(Plan(shed, field))).reversed(),
+  }
 }
 
 fn sheds_like(shed: Shed) -> List<Shed> {
@@ -49,7 +50,7 @@ pub fn Search.is_over(self) -> Bool {
 pub fn Search.try_next(edit self) {
   if @is_over() { return }
   next = @dearest_first.pop() else return
-  verdict = try_out(next)
+  verdict = try_out(Plan(next, @field))
   if @best is some(best) and not verdict.beats(best.verdict) { return }
-  @best = Finding { shed: next.shed, verdict }
+  @best = Finding { shed: next, verdict }
 }

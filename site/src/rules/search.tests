@@ -1,7 +1,5 @@
-import ./choices { Field }
-
 fn run(shed: Shed, field: Field) -> Finding? {
-  var search = Search(Plan(shed, field))
+  var search = Search(shed, field)
   while not search.is_over() { search.try_next() }
   search.best
 }

@@ -52,7 +52,7 @@ fn hot_water_items(plan: Plan) -> List<Item> {
   var items: List<Item> = [
     Item { name: heater.label, detail: heater_detail(heater), each: heater.price },
   ]
-  if plan.hot_tank() is some(tank) {
+  if plan.hot_tank is some(tank) {
     items.push(Item {
       name: "Hot tank",
       detail: "{tank.litres} litres, kept at 60 °C",

@@ -1,8 +1,8 @@
 // The shed itself, with its front wall cut away.
-import ../rules/choices { Shed }
+import ../rules/plan { Fittings }
 import ./layout { ceiling, cubicle_width, floor, plant_left, plant_right, ridge }
 
-pub view Building(shed: Shed) {
+pub view Building(shed: Fittings) {
   left = layout.wall_left(shed)
   inside = floor - ceiling
 
@@ -81,7 +81,7 @@ view Porch(left: Int, right: Int) {
 }
 
 // The doors are drawn after the campers, who stand behind them.
-pub view Doors(shed: Shed) {
+pub view Doors(shed: Fittings) {
   for cubicle in 0..shed.cubicles {
     <g class="door" transform="translate({layout.cubicle_middle(shed, cubicle)} {floor})">
       <rect x="-40" y="-54" width="80" height="40" rx="3" fill="#4f8a70"/>

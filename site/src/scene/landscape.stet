@@ -1,6 +1,7 @@
 // The hills, the field and the tents.
-import ../rules/choices { Shed, pitches }
+import ../rules/choices { pitches }
 import ../rules/clock { last_tick }
+import ../rules/plan { Fittings }
 import ./colours { pitch_colours }
 import ./layout { ground, height, width }
 
@@ -90,7 +91,7 @@ view Sheep(x: Int, y: Int) {
   </g>
 }
 
-pub view Tents(shed: Shed, hookups: Int) {
+pub view Tents(shed: Fittings, hookups: Int) {
   for pitch in 1..=pitches {
     spot = layout.tent_spot(shed, pitch)
     <g class="tent" transform="translate({spot.x} {spot.y})">

@@ -1,6 +1,6 @@
 // Where things stand in the drawing. The plant room stays put on the right, and the shed grows to
 // the left from it, with the cubicles and then a lean-to for the sink.
-import ../rules/choices { Shed }
+import ../rules/plan { Fittings }
 
 pub const width = 1000
 pub const height = 400
@@ -19,20 +19,20 @@ pub const rail = 178
 pub const cubicle_width = 88
 const bowl_width = 54
 
-pub fn wall_left(shed: Shed) -> Int { plant_left - shed.cubicles * cubicle_width }
+pub fn wall_left(shed: Fittings) -> Int { plant_left - shed.cubicles * cubicle_width }
 
-pub fn porch_left(shed: Shed) -> Int { wall_left(shed) - 6 - shed.sink.bowls * bowl_width }
+pub fn porch_left(shed: Fittings) -> Int { wall_left(shed) - 6 - shed.sink.bowls * bowl_width }
 
-pub fn cubicle_middle(shed: Shed, cubicle: Int) -> Int {
+pub fn cubicle_middle(shed: Fittings, cubicle: Int) -> Int {
   wall_left(shed) + cubicle * cubicle_width + cubicle_width / 2
 }
 
-pub fn bowl_middle(shed: Shed, bowl: Int) -> Int { wall_left(shed) - 26 - bowl * bowl_width }
+pub fn bowl_middle(shed: Fittings, bowl: Int) -> Int { wall_left(shed) - 26 - bowl * bowl_width }
 
 pub data Spot { x: Int, y: Int }
 
 // The tents share out whatever field the shed leaves them. Pitches are numbered from 1.
-pub fn tent_spot(shed: Shed, pitch: Int) -> Spot {
+pub fn tent_spot(shed: Fittings, pitch: Int) -> Spot {
   Spot {
     x: 48 + (pitch - 1) * (porch_left(shed) - 110) / 4,
     y: if pitch % 2 == 0 { 204 } else { 244 },

@@ -24,7 +24,7 @@ pub view Plant(now: Morning) {
   if now.plan.shed.has_pump() {
     <LoftTank tank={now.plan.shed.cold_tank} water={now.water}/>
   }
-  if now.plan.hot_tank() is some(tank) {
+  if now.plan.hot_tank is some(tank) {
     <Cylinder tank={tank} layers={now.hot_water.temperatures()}/>
   }
   if now.plan.heater is some(heater) {
