@@ -2,7 +2,7 @@
 import ./choices { Cubicles, Field, Shed, cubicle_counts }
 import ./equipment { ColdTank, Head, Heater, HotTank, Timer }
 import ./outcome { Outcome, try_out }
-import ./plan { Plan }
+import ./plan { Plan, overloads }
 import ./shopping { total_price }
 
 pub type Change =
@@ -44,6 +44,18 @@ pub fn Tip.rank(self) -> (Int, Int, Int) { (-@verdict.happy, @verdict.grumbling(
 
 // A change is worth a tip if it pleases the campers more, or keeps them all pleased for less money.
 pub fn weigh(change: Change, shed: Shed, field: Field, so_far: Outcome) -> Tip? {
+  // Taking a tip never leaves her with a heater that's ruled out.
+  spec taken = change.applied_to(shed)
+  claim if result is some(tip) {
+    tip.change == change and not overloads(taken.heater, taken.cold_tank, field)
+  }
+
+  // What a tip promises is what she gets by taking it.
+  claim if result is some(tip) {
+    tip.verdict == try_out(Plan(taken, field))
+      and tip.extra_price == total_price(Plan(taken, field)) - total_price(Plan(shed, field))
+  }
+
   asked = change.applied_to(shed)
   changed = Plan(asked, field)
   if changed.heater is none or asked == shed { return none }

@@ -3,16 +3,27 @@
 import ./choices { Field, Shed, cubicle_counts }
 import ./equipment { ColdTank, Head, Heater, HotTank }
 import ./outcome { Outcome, try_out }
-import ./plan { Plan }
+import ./plan { Plan, overloads }
 import ./shopping { total_price }
 
 pub data Finding { shed: Shed, verdict: Outcome }
 
 // If nothing pleases everyone, `best` ends as the cheapest of those that come closest.
-pub type Search { field: Field, dearest_first: List<Shed>, pub readonly best: Finding? = none }
+pub type Search {
+  pub readonly field: Field,
+  dearest_first: List<Shed>,
+  pub readonly best: Finding? = none,
+}
+  // It never tries or finds a shed whose heater is ruled out.
+  claim every shed in @dearest_first { not overloads(shed.heater, shed.cold_tank, @field) }
+  claim if @best is some(found) {
+    not overloads(found.shed.heater, found.shed.cold_tank, @field)
+  }
 
 // The timers and the sink stay as they are, since those are for the farmer to decide.
 pub fn Search.new(current: Shed, field: Field) -> Search {
+  claim result.field == field and result.best is none
+
   sheds = sheds_like(current).filter(shed => Plan(shed, field).heater is not none)
   Search {
     field,
@@ -48,6 +59,8 @@ pub fn Search.is_over(self) -> Bool {
 }
 
 pub fn Search.try_next(edit self) {
+  claim @field == old @field
+
   if @is_over() { return }
   next = @dearest_first.pop() else return
   verdict = try_out(Plan(next, @field))

@@ -13,13 +13,42 @@ pub Item is Fields
 
 pub fn Item.price(self) -> Int { @quantity * @each }
 
-pub fn total_price(plan: Plan) -> Int { equipment_list(plan).sum(item => item.price()) }
+pub fn total_price(plan: Plan) -> Int {
+  // She pays for all that's built, and for nothing else.
+  claim result == price_of_showers(plan) + price_of_hot_water(plan) + price_of_the_rest(plan)
+
+  equipment_list(plan).sum(item => item.price())
+}
+
+// These three are worked out without the list, so as to check it.
+spec fn price_of_showers(plan: Plan) -> Int {
+  plan.shed.cubicles * (cubicle_price + plan.shed.head.price + plan.shed.timer.price)
+}
+
+spec fn price_of_hot_water(plan: Plan) -> Int {
+  heater = plan.heater else return 0
+  heater.price + mixing_valve_price + (if plan.hot_tank is some(tank) { tank.price } else { 0 })
+}
+
+spec fn price_of_the_rest(plan: Plan) -> Int {
+  (tank, sink) = (plan.shed.cold_tank, plan.shed.sink)
+  (if tank == :no_tank { 0 } else { tank.price + pump_price })
+    + sink.bowls * sink.price
+    + lights_price
+}
 
 pub fn equipment_list(plan: Plan) -> List<Item> {
+  // The heater that's fitted is on the list, and no other is.
+  claim every heater: Heater {
+    result.any(item => item.name == heater.label) == (plan.heater == heater)
+  }
+
   shower_items(plan) + hot_water_items(plan) + other_items(plan)
 }
 
 fn shower_items(plan: Plan) -> List<Item> {
+  claim result.sum(item => item.quantity * item.each) == price_of_showers(plan)
+
   (quantity, head, timer) = (plan.shed.cubicles, plan.shed.head, plan.shed.timer)
   var items: List<Item> = [
     Item {
@@ -48,6 +77,8 @@ fn shower_items(plan: Plan) -> List<Item> {
 }
 
 fn hot_water_items(plan: Plan) -> List<Item> {
+  claim result.sum(item => item.quantity * item.each) == price_of_hot_water(plan)
+
   heater = plan.heater else return []
   var items: List<Item> = [
     Item { name: heater.label, detail: heater_detail(heater), each: heater.price },
@@ -81,6 +112,8 @@ fn heater_detail(heater: Heater) -> Text {
 }
 
 fn other_items(plan: Plan) -> List<Item> {
+  claim result.sum(item => item.quantity * item.each) == price_of_the_rest(plan)
+
   (tank, sink) = (plan.shed.cold_tank, plan.shed.sink)
   var items = List<Item>()
   if plan.shed.has_pump() {
