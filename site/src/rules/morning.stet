@@ -3,7 +3,7 @@ import ./campers { Camper, Headcount, Stage, headcount }
 import ./choices { pitches }
 import ./clock { last_tick, per_tick }
 import ./equipment { tap_flow }
-import ./heat { HotWater }
+import ./heat { HotWater, fitted_heat, overnight_heat }
 import ./plan { Plan }
 import ./pressure
 import ./water { Water }
@@ -26,6 +26,15 @@ pub type Morning {
   claim @water.capacity == @plan.shed.cold_tank.litres * 1000
   // The books aren't balanced by making up water that the pipe could never have carried.
   claim @water.supplied * 6 <= @tick * @plan.field.pipe_flow * 1000
+  // The water is heated by the heater that's fitted, from the season's mains.
+  claim @hot_water.heat_a_tick == fitted_heat(@plan)
+  claim @hot_water.mains == @plan.field.season.mains_degrees * 10
+  // The taps get no more heat than the tank began with, plus what that heater could give since.
+  claim @hot_water.delivered + @hot_water.stored()
+    <= overnight_heat(@plan) + @tick * fitted_heat(@plan)
+  // Nor do they get more than would warm all the water that was drawn to 40 degrees.
+  claim @hot_water.delivered * 10_000 <= @water.drawn * (400 - @hot_water.mains) * 4186
+  claim if @temperature is some(temperature) { @hot_water.mains <= temperature <= 400 }
 
 pub fn Morning.new(plan: Plan) -> Morning {
   claim identical(result.plan, plan) and result.tick == 0
@@ -149,6 +158,7 @@ fn rated_flow(stage: Stage, plan: Plan) -> Int {
 // Gives each open outlet its share, and returns how much of that came through the mixing valve.
 fn pour(edit campers: List<Camper>, edit water: Water, share: Int, plan: Plan) -> Int {
   claim water.supplied + water.in_pipe == old water.supplied + old water.in_pipe
+  claim 0 <= result <= water.drawn - old water.drawn
 
   var blended = 0
   for edit camper in campers {
