@@ -18,6 +18,27 @@ pub Charge is Fields
 // `end` is the site at ten o'clock. Heat is charged as it's used, since all of it has to be put
 // back in the tank before the next morning.
 pub fn daily_charges(end: Morning, tariff: Tariff) -> List<Charge> {
+  spec day = 100 + tariff.evening
+
+  // The heat is paid for once, through the heater that's fitted, and so is what its tank leaks.
+  claim result.count(line => line.label == "Heating the water")
+    == (if end.plan.heater is none { 0 } else { 1 })
+  claim result.count(line => line.label == "Keeping the tank hot")
+    == (if end.plan.hot_tank is none { 0 } else { 1 })
+  claim every line in result {
+    match line.label {
+      "Heating the water" => pays_for(line, end.plan.heater, end.hot_water.delivered * day / 100)
+      "Keeping the tank hot" =>
+        end.plan.hot_tank is some(tank) and pays_for(line, end.plan.heater, tank.daily_loss * 3600)
+      else => line.label is "Water" | "Pump" | "Lights and fan"
+    }
+  }
+
+  // She never pays for gas without a gas heater, and nothing that she uses earns her money.
+  claim every line in result {
+    line.pence >= 0 and (line.meter != :lpg or end.plan.heater?.burns_gas() == true)
+  }
+
   litres = rounded(end.water.drawn * (100 + tariff.evening), 100 * 1000)
   heat = rounded(end.hot_water.delivered * (100 + tariff.evening), 100 * 3600)
 
@@ -38,6 +59,14 @@ pub fn daily_charges(end: Morning, tariff: Tariff) -> List<Charge> {
   charges.push(charge("Lights and fan", :electricity, lights_load * lit_hours, tariff))
 
   charges
+}
+
+// The line buys the heater's own fuel, and enough to make those joules. Both the heat and the fuel
+// are rounded to a watt-hour, which is 3,600 joules.
+spec fn pays_for(line: Charge, fitted: Heater?, joules: Int) -> Bool {
+  heater = fitted else return false
+  line.meter == (if heater.kind is :gas_boiler | :gas_instant { :lpg } else { :electricity })
+    and (line.used * heater.efficiency * 36 - joules).abs() <= 1801 + heater.efficiency * 18
 }
 
 pub fn total_pence(charges: [Charge]) -> Int { charges.sum(line => line.pence) }
