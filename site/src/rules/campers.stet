@@ -5,7 +5,7 @@ import ./equipment { Timer }
 
 // `rises` is how far through the morning's arrivals they come, in percent, and `minutes` is how
 // long they'd like under the shower.
-data Person { name: Text, rises: Int, minutes: Int }
+data Person { name: Text, rises: Int, minutes: Int } where 0 <= rises <= 100 and 4 <= minutes <= 10
 
 fn person(name: Str, rises: Int, minutes: Int) -> Person { Person { name, rises, minutes } }
 
@@ -34,8 +34,11 @@ pub type Stage =
   | washing_up
   | finished
 
+// Their position in `people`.
+pub type CamperId = Int where 0 <= it < pitches * 6
+
 pub data Camper {
-  id: Int,
+  id: CamperId,
   stage: Stage = :in_tent,
   // The tick at which that stage began.
   since: Int = 0,
@@ -86,7 +89,10 @@ fn Camper.shower_minutes(self, timer: Timer) -> Int {
   min(wished, timer.minutes else wished)
 }
 
-fn Camper.arrival(self, field: Field) -> Int {
+// The tick at which they come for their shower.
+pub fn Camper.arrival(self, field: Field) -> Int {
+  claim never panics
+
   (field.pace.start * 100 + field.pace.minutes * people[@id].rises) * ticks_a_minute / 100
 }
 
@@ -116,6 +122,15 @@ pub fn Camper.feel_shower(edit self, tick: Int, temperature: Int, pressure: Int)
       so_far.lukewarm_at
     },
   }
+}
+
+// These are the same people, with the same water to their names, and none has lost their shower.
+pub spec fn are_carried_over(now: [Camper], before: [Camper]) -> Bool {
+  now.size == before.size
+    and now.sum(camper => camper.water) == before.sum(camper => camper.water)
+    and every at, was in before {
+      now[at].id == was.id and (now[at].is_served() or not was.is_served())
+    }
 }
 
 pub data Headcount { served: Int, in_cubicles: Int, queueing: Int, in_tents: Int }

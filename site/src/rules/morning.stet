@@ -1,11 +1,12 @@
 // The site at one moment of the morning, and the step to the next.
-import ./campers { Camper, Headcount, Stage, headcount }
+import ./campers { Camper, Headcount, Stage, are_carried_over, headcount }
 import ./choices { pitches }
 import ./clock { last_tick, per_tick }
 import ./equipment { tap_flow }
 import ./heat { HotWater, fitted_heat, overnight_heat }
 import ./plan { Plan }
 import ./pressure
+import ./queues { are_in_turn, are_placed, is_bowl_used, is_cubicle_used, let_in, move_on }
 import ./water { Water }
 
 pub type Morning {
@@ -21,6 +22,12 @@ pub type Morning {
   // Everybody on a full site is here, and just once.
   claim @campers.size == pitches * @plan.field.party
   claim every at, camper in @campers { camper.id == at }
+  // Nobody shares a cubicle or a bowl, or queues while one stands empty.
+  claim are_placed(@campers, @plan)
+  claim every cubicle in 0..@plan.shed.cubicles { is_cubicle_used(@campers, cubicle) }
+  claim every bowl in 0..@plan.shed.sink.bowls { is_bowl_used(@campers, bowl) }
+  // The showers are first come, first served.
+  claim are_in_turn(@campers, @tick, @plan)
   // What the campers have had between them is what the pipe gave, plus the fall in the tank.
   claim @campers.sum(camper => camper.water) == @water.supplied + @water.capacity - @water.stored
   claim @water.capacity == @plan.shed.cold_tank.litres * 1000
@@ -82,8 +89,7 @@ pub fn Morning.advance(edit self) {
 
   @tick += 1
   move_on(edit @campers, @tick, @plan)
-  for cubicle in 0..@plan.shed.cubicles { fill_cubicle(edit @campers, cubicle, @tick) }
-  for bowl in 0..@plan.shed.sink.bowls { fill_sink(edit @campers, bowl, @tick) }
+  let_in(edit @campers, @tick, @plan)
 
   pipe = per_tick(@plan.field.pipe_flow)
   @water.begin_tick(pipe)
@@ -96,54 +102,6 @@ pub fn Morning.advance(edit self) {
   @pressure = flow.pressure
   @temperature = @hot_water.run(blended)
   if @temperature is some(temperature) { feel(edit @campers, @tick, temperature, @pressure) }
-}
-
-// These are the same people, with the same water to their names, and none has lost their shower.
-spec fn are_carried_over(now: [Camper], before: [Camper]) -> Bool {
-  now.size == before.size
-    and now.sum(camper => camper.water) == before.sum(camper => camper.water)
-    and every at, was in before {
-      now[at].id == was.id and (now[at].is_served() or not was.is_served())
-    }
-}
-
-fn move_on(edit campers: List<Camper>, tick: Int, plan: Plan) {
-  claim are_carried_over(campers, old campers)
-
-  for edit camper in campers {
-    if camper.stage == :queueing { camper.waited += 1 }
-    stage = camper.next_stage(tick, plan.field, plan.shed.timer, plan.shed.sink.bowls > 0)
-    if stage != camper.stage { (camper.stage, camper.since) = (stage, tick) }
-  }
-}
-
-fn fill_cubicle(edit campers: List<Camper>, cubicle: Int, tick: Int) {
-  claim are_carried_over(campers, old campers)
-
-  if campers.any(camper => camper.is_in_cubicle() and camper.place == cubicle) { return }
-  at = first_in_line(campers, :queueing) else return
-  campers[at] = Camper { ..campers[at], stage: :undressing, since: tick, place: cubicle }
-}
-
-fn fill_sink(edit campers: List<Camper>, bowl: Int, tick: Int) {
-  claim are_carried_over(campers, old campers)
-
-  if campers.any(camper => camper.stage == :washing_up and camper.place == bowl) { return }
-  at = first_in_line(campers, :queueing_for_sink) else return
-  campers[at] = Camper { ..campers[at], stage: :washing_up, since: tick, place: bowl }
-}
-
-fn first_in_line(campers: [Camper], queue: Stage) -> Int? {
-  claim if result is some(at) { 0 <= at < campers.size and campers[at].stage == queue }
-
-  var first: Int? = none
-  for at, camper in campers {
-    if camper.stage != queue { continue }
-    if first is some(ahead) and campers[ahead].since <= camper.since { continue }
-    first = at
-  }
-
-  first
 }
 
 // The millilitres a tick that someone would draw at full pressure.
