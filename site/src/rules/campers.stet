@@ -84,7 +84,10 @@ pub fn Camper.is_rushed(self, timer: Timer) -> Bool {
   @shower_minutes(timer) * 2 < people[@id].minutes
 }
 
-fn Camper.shower_minutes(self, timer: Timer) -> Int {
+pub fn Camper.shower_minutes(self, timer: Timer) -> Int {
+  claim never panics
+  claim result >= 3
+
   wished = people[@id].minutes
   min(wished, timer.minutes else wished)
 }
@@ -111,6 +114,8 @@ pub fn Camper.next_stage(self, tick: Int, field: Field, timer: Timer, has_sink: 
 }
 
 pub fn Camper.feel_shower(edit self, tick: Int, temperature: Int, pressure: Int) {
+  claim has_felt(self, old self, tick, temperature, pressure)
+
   so_far = @shower else Shower { began: tick, coldest: temperature, lowest_pressure: pressure }
   @shower = Shower {
     began: so_far.began,
@@ -124,12 +129,53 @@ pub fn Camper.feel_shower(edit self, tick: Int, temperature: Int, pressure: Int)
   }
 }
 
+// The shower's record takes in one more tick, and nothing else about them changes.
+pub spec fn has_felt(now: Camper, was: Camper, tick: Int, temperature: Int, pressure: Int) -> Bool {
+  shower = now.shower else return false
+  if now != Camper { ..was, shower } { return false }
+
+  lukewarm_now = if temperature < 370 { some(tick) } else { none }
+  if was.shower is some(so_far) {
+    shower.began == so_far.began
+      and shower.coldest == min(so_far.coldest, temperature)
+      and shower.lowest_pressure == min(so_far.lowest_pressure, pressure)
+      and shower.lukewarm_at
+        == (if so_far.lukewarm_at is none { lukewarm_now } else { so_far.lukewarm_at })
+  } else {
+    shower == Shower {
+      began: tick,
+      coldest: temperature,
+      lowest_pressure: pressure,
+      lukewarm_at: lukewarm_now,
+    }
+  }
+}
+
+// What each has had fits the stage that they're at, once the water has run for `ran_until` ticks.
+pub spec fn have_had_their_due(campers: [Camper], tick: Int, ran_until: Int, timer: Timer) -> Bool {
+  every camper in campers {
+    camper.since <= tick and has_had_their_due(camper, ran_until, timer)
+  }
+}
+
+spec fn has_had_their_due(camper: Camper, ran_until: Int, timer: Timer) -> Bool {
+  is_dry = camper.shower is none and camper.water == 0
+  if camper.stage is :in_tent | :queueing | :undressing { return is_dry }
+  if camper.stage == :showering and camper.since > ran_until { return is_dry }
+
+  shower = camper.shower else return false
+  if camper.stage == :showering { return camper.water > 0 and shower.began == camper.since }
+  camper.water > 0 and shower.began + camper.shower_minutes(timer) * 6 <= camper.since
+}
+
 // These are the same people, with the same water to their names, and none has lost their shower.
 pub spec fn are_carried_over(now: [Camper], before: [Camper]) -> Bool {
   now.size == before.size
     and now.sum(camper => camper.water) == before.sum(camper => camper.water)
     and every at, was in before {
-      now[at].id == was.id and (now[at].is_served() or not was.is_served())
+      now[at].id == was.id
+        and now[at].water == was.water
+        and (now[at].is_served() or not was.is_served())
     }
 }
 

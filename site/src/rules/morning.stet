@@ -1,5 +1,7 @@
 // The site at one moment of the morning, and the step to the next.
-import ./campers { Camper, Headcount, Stage, are_carried_over, headcount }
+import ./campers {
+  Camper, Headcount, Stage, are_carried_over, has_felt, have_had_their_due, headcount,
+}
 import ./choices { pitches }
 import ./clock { last_tick, per_tick }
 import ./equipment { tap_flow }
@@ -22,6 +24,15 @@ pub type Morning {
   // Everybody on a full site is here, and just once.
   claim @campers.size == pitches * @plan.field.party
   claim every at, camper in @campers { camper.id == at }
+  // Nobody is counted as served until they've had water, and all the minutes that they were due.
+  claim every camper in @campers {
+    if camper.is_served() {
+      camper.water > 0
+        and camper.shower is some(shower)
+        and shower.began + camper.shower_minutes(@plan.shed.timer) * 6 <= @tick
+    }
+  }
+  claim have_had_their_due(@campers, @tick, @tick, @plan.shed.timer)
   // Nobody shares a cubicle or a bowl, or queues while one stands empty.
   claim are_placed(@campers, @plan)
   claim every cubicle in 0..@plan.shed.cubicles { is_cubicle_used(@campers, cubicle) }
@@ -87,6 +98,12 @@ pub fn Morning.advance(edit self) {
     if before.is_served() { @campers[at].is_served() }
   }
 
+  // Every open shower and tap gives some water in every tick, and nobody else gets any.
+  claim every at, before in old @campers {
+    now = @campers[at]
+    if now.has_tap_open() { now.water > before.water } else { now.water == before.water }
+  }
+
   @tick += 1
   move_on(edit @campers, @tick, @plan)
   let_in(edit @campers, @tick, @plan)
@@ -98,6 +115,9 @@ pub fn Morning.advance(edit self) {
   flow = pressure.flow(wanted, wide_open, @water.available())
   blended = pour(edit @campers, edit @water, flow.share, @plan)
   @water.end_tick()
+
+  // The pipe gave at most a tick's worth.
+  prove (@water.supplied - old @water.supplied) * 6 <= @plan.field.pipe_flow * 1000
 
   @pressure = flow.pressure
   @temperature = @hot_water.run(blended)
@@ -115,13 +135,34 @@ fn rated_flow(stage: Stage, plan: Plan) -> Int {
 
 // Gives each open outlet its share, and returns how much of that came through the mixing valve.
 fn pour(edit campers: List<Camper>, edit water: Water, share: Int, plan: Plan) -> Int {
+  proved require share >= 1
+  proved require campers.sum(camper => rated_flow(camper.stage, plan)) * share
+    <= water.available() * 1000
+  claim campers.size == old campers.size
+  claim every at, was in old campers {
+    campers[at] == Camper { ..was, water: campers[at].water }
+      and campers[at].water == was.water + rated_flow(was.stage, plan) * share / 1000
+  }
+
+  claim campers.sum(camper => camper.water) - water.drawn
+    == old campers.sum(camper => camper.water) - old water.drawn
+  claim water.capacity == old water.capacity
+  claim if any camper in campers { camper.stage == :showering } { result > 0 }
   claim water.supplied + water.in_pipe == old water.supplied + old water.in_pipe
   claim 0 <= result <= water.drawn - old water.drawn
 
   var blended = 0
-  for edit camper in campers {
+  for at, edit camper in campers {
+    invariant (old campers)[at..].sum(rest => rated_flow(rest.stage, plan)) * share
+      <= water.available() * 1000
+    invariant blended >= 0
+    invariant blended > 0 or every done in 0..at { (old campers)[done].stage != :showering }
+
     if not camper.has_tap_open() { continue }
     poured = water.draw(rated_flow(camper.stage, plan) * share / 1000)
+    prove rated_flow(camper.stage, plan) >= 1000
+    prove (old campers)[at + 1..].sum(rest => rated_flow(rest.stage, plan)) >= 0
+    prove poured == rated_flow(camper.stage, plan) * share / 1000 and poured > 0
     camper.water += poured
     if camper.stage == :showering or plan.shed.sink.is_hot { blended += poured }
   }
@@ -131,6 +172,13 @@ fn pour(edit campers: List<Camper>, edit water: Water, share: Int, plan: Plan) -
 
 fn feel(edit campers: List<Camper>, tick: Int, temperature: Int, bar: Int) {
   claim are_carried_over(campers, old campers)
+  claim every at, was in old campers {
+    if was.stage == :showering {
+      has_felt(campers[at], was, tick, temperature, bar)
+    } else {
+      campers[at] == was
+    }
+  }
 
   for edit camper in campers {
     if camper.stage == :showering { camper.feel_shower(tick, temperature, bar) }

@@ -16,6 +16,14 @@ pub data Flow { pressure: Int, share: Int }
 // `wanted` is the open outlets' rated flow, `wide_open` is the pipe's or the pump's, and
 // `available` is all the water that there is to be had.
 pub fn flow(wanted: Int, wide_open: Int, available: Int) -> Flow {
+  // The outlets never take more than there is between them.
+  claim if wanted >= 0 and available >= 0 { 0 <= wanted * result.share <= available * 1000 }
+
+  // However many are open in a real shed, none runs dry.
+  claim if 600 <= wide_open <= 10_000 and 0 <= wanted <= 60_000 and available >= 600 {
+    result.share >= 1
+  }
+
   if wanted == 0 { return Flow { pressure: standing_pressure, share: 1000 } }
 
   strain = F64(wanted) / F64(wide_open)

@@ -1,5 +1,5 @@
 // How the campers move through the queues, the cubicles and the bowls.
-import ./campers { Camper, Stage, are_carried_over }
+import ./campers { Camper, Stage, are_carried_over, have_had_their_due }
 import ./plan { Plan }
 
 // Each is at a cubicle or a bowl that the shed really has, and has it to themselves.
@@ -54,8 +54,15 @@ spec fn keeps_the_sinks_order(now: [Camper], before: [Camper]) -> Bool {
   }
 }
 
+spec fn keep_their_showers(now: [Camper], before: [Camper]) -> Bool {
+  now.size == before.size and every at, was in before { now[at].shower == was.shower }
+}
+
 pub fn move_on(edit campers: List<Camper>, tick: Int, plan: Plan) {
   proved require are_placed(campers, plan) and are_in_turn(campers, tick - 1, plan)
+  proved require have_had_their_due(campers, tick - 1, tick - 1, plan.shed.timer)
+  claim have_had_their_due(campers, tick, tick - 1, plan.shed.timer)
+    and keep_their_showers(campers, old campers)
   claim are_carried_over(campers, old campers)
   claim are_placed(campers, plan) and are_in_turn(campers, tick, plan)
 
@@ -69,6 +76,9 @@ pub fn move_on(edit campers: List<Camper>, tick: Int, plan: Plan) {
 // Gives each free cubicle and bowl to whoever has queued longest for it.
 pub fn let_in(edit campers: List<Camper>, tick: Int, plan: Plan) {
   proved require are_placed(campers, plan) and are_in_turn(campers, tick, plan)
+  proved require have_had_their_due(campers, tick, tick - 1, plan.shed.timer)
+  claim have_had_their_due(campers, tick, tick - 1, plan.shed.timer)
+    and keep_their_showers(campers, old campers)
   claim are_carried_over(campers, old campers)
   claim are_placed(campers, plan) and are_in_turn(campers, tick, plan)
   claim every cubicle in 0..plan.shed.cubicles { is_cubicle_used(campers, cubicle) }
@@ -78,6 +88,8 @@ pub fn let_in(edit campers: List<Camper>, tick: Int, plan: Plan) {
   for cubicle in 0..plan.shed.cubicles {
     invariant are_carried_over(campers, old campers)
     invariant are_placed(campers, plan) and are_in_turn(campers, tick, plan)
+    invariant have_had_their_due(campers, tick, tick - 1, plan.shed.timer)
+      and keep_their_showers(campers, old campers)
     invariant keeps_the_sinks_order(campers, old campers)
     invariant every filled in 0..cubicle { is_cubicle_used(campers, filled) }
 
@@ -88,6 +100,8 @@ pub fn let_in(edit campers: List<Camper>, tick: Int, plan: Plan) {
     invariant are_carried_over(campers, old campers)
     invariant are_placed(campers, plan) and are_in_turn(campers, tick, plan)
     invariant every filled in 0..plan.shed.cubicles { is_cubicle_used(campers, filled) }
+    invariant have_had_their_due(campers, tick, tick - 1, plan.shed.timer)
+      and keep_their_showers(campers, old campers)
     invariant keeps_the_sinks_order(campers, old campers)
     invariant every filled in 0..bowl { is_bowl_used(campers, filled) }
 
