@@ -114,7 +114,8 @@ pub fn Camper.next_stage(self, tick: Int, field: Field, timer: Timer, has_sink: 
 }
 
 pub fn Camper.feel_shower(edit self, tick: Int, temperature: Int, pressure: Int) {
-  claim has_felt(self, old self, tick, temperature, pressure)
+  claim self == Camper { ..old self, shower: @shower }
+  claim has_felt(@shower, old @shower, tick, temperature, pressure)
 
   so_far = @shower else Shower { began: tick, coldest: temperature, lowest_pressure: pressure }
   @shower = Shower {
@@ -129,13 +130,17 @@ pub fn Camper.feel_shower(edit self, tick: Int, temperature: Int, pressure: Int)
   }
 }
 
-// The shower's record takes in one more tick, and nothing else about them changes.
-pub spec fn has_felt(now: Camper, was: Camper, tick: Int, temperature: Int, pressure: Int) -> Bool {
-  shower = now.shower else return false
-  if now != Camper { ..was, shower } { return false }
-
+// The shower's record takes in one more tick.
+pub spec fn has_felt(
+  now: Shower?,
+  was: Shower?,
+  tick: Int,
+  temperature: Int,
+  pressure: Int,
+) -> Bool {
+  shower = now else return false
   lukewarm_now = if temperature < 370 { some(tick) } else { none }
-  if was.shower is some(so_far) {
+  if was is some(so_far) {
     shower.began == so_far.began
       and shower.coldest == min(so_far.coldest, temperature)
       and shower.lowest_pressure == min(so_far.lowest_pressure, pressure)

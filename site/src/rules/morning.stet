@@ -53,6 +53,12 @@ pub type Morning {
   // Nor do they get more than would warm all the water that was drawn to 40 degrees.
   claim @hot_water.delivered * 10_000 <= @water.drawn * (400 - @hot_water.mains) * 4186
   claim if @temperature is some(temperature) { @hot_water.mains <= temperature <= 400 }
+  claim every camper in @campers {
+    if camper.shower is some(shower) {
+      @hot_water.mains <= shower.coldest <= 400
+        and (shower.lukewarm_at is not none) == (shower.coldest < 370)
+    }
+  }
 
 pub fn Morning.new(plan: Plan) -> Morning {
   claim identical(result.plan, plan) and result.tick == 0
@@ -77,17 +83,42 @@ pub fn Morning.is_over(self) -> Bool { @tick >= last_tick }
 pub fn record(plan: Plan) -> List<Morning> {
   claim result.size == last_tick + 1
   claim every tick, moment in result { moment.tick == tick and identical(moment.plan, plan) }
+  claim has_noted_each_first_lukewarm(result[last_tick], result)
 
   var morning = Morning(plan)
   var moments: List<Morning> = [morning]
   while not morning.is_over() {
     invariant moments.size == morning.tick + 1 and morning.tick <= last_tick
+    invariant identical(moments[morning.tick], morning)
+    invariant every tick, moment in moments { moment.tick == tick and identical(moment.plan, plan) }
+    invariant has_noted_each_first_lukewarm(morning, moments)
 
     morning.advance()
     moments.push(morning)
   }
 
   moments
+}
+
+// Each camper's `lukewarm_at` is the first moment at which their shower ran under 37 degrees, and
+// is none just if it never did.
+spec fn has_noted_each_first_lukewarm(end: Morning, moments: [Morning]) -> Bool {
+  every at, camper in end.campers {
+    if camper.shower?.lukewarm_at is some(first) {
+      0 <= first < moments.size
+        and is_lukewarm_for(moments[first], at)
+        and every earlier in 0..first { not is_lukewarm_for(moments[earlier], at) }
+    } else {
+      every moment in moments { not is_lukewarm_for(moment, at) }
+    }
+  }
+}
+
+spec fn is_lukewarm_for(moment: Morning, at: Int) -> Bool {
+  0 <= at < moment.campers.size
+    and moment.campers[at].stage == :showering
+    and moment.temperature is some(temperature)
+    and temperature < 370
 }
 
 pub fn Morning.advance(edit self) {
@@ -104,9 +135,30 @@ pub fn Morning.advance(edit self) {
     if now.has_tap_open() { now.water > before.water } else { now.water == before.water }
   }
 
+  // The water is as warm as this tick's heat makes all that the showers and hot taps were given.
+  claim if @temperature is some(temperature) {
+    mixed = blended_between(@campers, old @campers, @plan)
+    heat = @hot_water.delivered - old @hot_water.delivered
+    (heat * 10_000 - mixed * (temperature - @hot_water.mains) * 4186).abs() <= mixed * 2093
+  } else {
+    @hot_water.delivered == old @hot_water.delivered
+  }
+
+  // Just those who are under a shower feel it, at the temperature and pressure that are shown.
+  claim every at, before in old @campers {
+    now = @campers[at]
+    if now.stage == :showering {
+      @temperature is some(temperature)
+        and has_felt(now.shower, before.shower, @tick, temperature, @pressure)
+    } else {
+      now.shower == before.shower
+    }
+  }
+
   @tick += 1
   move_on(edit @campers, @tick, @plan)
   let_in(edit @campers, @tick, @plan)
+  spec dry = @campers
 
   pipe = per_tick(@plan.field.pipe_flow)
   @water.begin_tick(pipe)
@@ -114,6 +166,7 @@ pub fn Morning.advance(edit self) {
   wanted = @campers.sum(camper => rated_flow(camper.stage, @plan))
   flow = pressure.flow(wanted, wide_open, @water.available())
   blended = pour(edit @campers, edit @water, flow.share, @plan)
+  spec wet = @campers
   @water.end_tick()
 
   // The pipe gave at most a tick's worth.
@@ -122,6 +175,23 @@ pub fn Morning.advance(edit self) {
   @pressure = flow.pressure
   @temperature = @hot_water.run(blended)
   if @temperature is some(temperature) { feel(edit @campers, @tick, temperature, @pressure) }
+  proof sum_same(
+    range_list(0, wet.size),
+    at => blended_for(wet[at], dry[at], @plan),
+    at => blended_for(@campers[at], (old @campers)[at], @plan),
+  )
+}
+
+// The millilitres that came through the mixing valve between two moments.
+spec fn blended_between(now: [Camper], before: [Camper], plan: Plan) -> Int {
+  require now.size == before.size
+
+  range_list(0, now.size).sum(at => blended_for(now[at], before[at], plan))
+}
+
+spec fn blended_for(now: Camper, before: Camper, plan: Plan) -> Int {
+  is_blended = now.stage == :showering or (now.stage == :washing_up and plan.shed.sink.is_hot)
+  if is_blended { now.water - before.water } else { 0 }
 }
 
 // The millilitres a tick that someone would draw at full pressure.
@@ -150,12 +220,15 @@ fn pour(edit campers: List<Camper>, edit water: Water, share: Int, plan: Plan) -
   claim if any camper in campers { camper.stage == :showering } { result > 0 }
   claim water.supplied + water.in_pipe == old water.supplied + old water.in_pipe
   claim 0 <= result <= water.drawn - old water.drawn
+  claim result == blended_between(campers, old campers, plan)
 
   var blended = 0
   for at, edit camper in campers {
     invariant (old campers)[at..].sum(rest => rated_flow(rest.stage, plan)) * share
       <= water.available() * 1000
     invariant blended >= 0
+    invariant blended
+      == range_list(0, at).sum(done => blended_for(campers[done], (old campers)[done], plan))
     invariant blended > 0 or every done in 0..at { (old campers)[done].stage != :showering }
 
     if not camper.has_tap_open() { continue }
@@ -174,7 +247,8 @@ fn feel(edit campers: List<Camper>, tick: Int, temperature: Int, bar: Int) {
   claim are_carried_over(campers, old campers)
   claim every at, was in old campers {
     if was.stage == :showering {
-      has_felt(campers[at], was, tick, temperature, bar)
+      campers[at] == Camper { ..was, shower: campers[at].shower }
+        and has_felt(campers[at].shower, was.shower, tick, temperature, bar)
     } else {
       campers[at] == was
     }

@@ -16,6 +16,17 @@ pub table Complaint | label: Str             | weight: Int {
 
 // What a camper would have to say at the end of the morning.
 pub fn complaints(camper: Camper, timer: Timer) -> List<Complaint> {
+  claim result.has(:unserved) == not camper.is_served()
+
+  // Nobody is passed off as happy after a lukewarm or weak shower, or over ten minutes in the
+  // queue.
+  claim if result.is_empty() {
+    camper.waited <= 60
+      and if camper.shower is some(shower) {
+        shower.coldest >= 370 and shower.lowest_pressure >= 50
+      }
+  }
+
   var found = List<Complaint>()
   if not camper.is_served() { found.push(:unserved) }
   if camper.shower is some(shower) {
@@ -50,6 +61,21 @@ pub data Outcome {
 }
 
 pub fn outcome(end: Morning) -> Outcome {
+  claim result.headcount == end.headcount()
+
+  // The first lukewarm shower is somebody's, and nobody had one earlier.
+  claim if result.first_lukewarm is some(first) {
+    any camper in end.campers {
+      camper.shower?.lukewarm_at == first.tick and camper.name() == first.name
+    }
+  }
+
+  claim every camper in end.campers {
+    if camper.shower?.lukewarm_at is some(tick) {
+      result.first_lukewarm is some(first) and first.tick <= tick
+    }
+  }
+
   timer = end.plan.shed.timer
   Outcome {
     headcount: end.headcount(),
