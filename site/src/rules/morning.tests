@@ -88,3 +88,75 @@ test "nobody shares a place, jumps the queue or waits beside an empty cubicle or
     camper => not camper.is_served() or (camper.shower is not none and camper.water > 0)
   )
 }
+
+// Bethan and Dai are both under the water at 7:39, which leaves 3 × (1 − (16/50)²) bar.
+test "a pump gives its own pressure, whatever the pipe" {
+  plan = Plan(Shed { cold_tank: :large }, Field { party: 1, pace: :rush, pipe_flow: each(4, 30) })
+  expect record(plan)[39 * 6].pressure == 269
+}
+
+// That's the most water that a tick can take from the fewest litres, which is where the model of
+// the tank's layers would give out first.
+test "the smallest hot tank stands every outlet at once" {
+  shed = Shed { cubicles: 4, head: :drench, hot_tank: :small, cold_tank: :large, sink: :double }
+  var hot_water = HotWater(Plan(shed, Field {}))
+  expect hot_water.run(per_tick(4 * 12 + 2 * 6)) == 400
+  expect at_ten(shed, Field { party: 6, pace: :rush, pipe_flow: 30 }).headcount().served == 30
+}
+
+// A plain model of the queues, which goes by camper and not by tick. A `Visit` has the ticks at
+// which someone comes to a queue, gets a place and leaves it.
+data Visit { id: Int, comes: Int, enters: Int = 0, leaves: Int = 0, place: Int = 0 }
+
+// In the order that they come, each takes the first place to be free.
+fn take_turns(visits: [Visit], places: Int, ticks_taken: fn(Int) -> Int) -> List<Visit> {
+  var free_from = List.filled(places, 0), turns = List<Visit>()
+  for visit in visits.sorted_by(visit => (visit.comes, visit.id)) {
+    enters = max(visit.comes, free_from.min() else 0)
+    place = free_from.find_where(tick => tick <= enters) else panic("there's no place")
+    free_from[place] = enters + ticks_taken(visit.id)
+    turns.push(Visit { ..visit, enters, leaves: free_from[place], place })
+  }
+
+  turns.sorted_by(visit => visit.id)
+}
+
+fn modelled_stage(tick: Int, shower: Visit, sink: Visit?) -> Stage {
+  if tick < shower.comes { return :in_tent }
+  if tick < shower.enters { return :queueing }
+  if tick < shower.enters + 6 { return :undressing }
+  if tick < shower.leaves - 18 { return :showering }
+  if tick < shower.leaves { return :dressing }
+
+  washing = sink else return :finished
+  if tick < washing.comes { return :at_breakfast }
+  if tick < washing.enters { return :queueing_for_sink }
+  if tick < washing.leaves { :washing_up } else { :finished }
+}
+
+// Only when each camper comes, and how long they'd like, is taken from the real code.
+test "every camper is where a plain model of the queues has them" (shed: Shed, field: Field) {
+  set_time_limit(120s)
+  moments = record(Plan(shed, field))
+  everyone = moments[0].campers
+  showers = take_turns(
+    everyone.map(camper => Visit { id: camper.id, comes: camper.arrival(field) }),
+    shed.cubicles,
+    id => (1 + min(everyone[id].shower_minutes(:untimed), shed.timer.minutes else 60) + 3) * 6,
+  )
+  washers = showers[..if shed.sink == :no_sink { 0 } else { 5 }]
+  sinks = take_turns(
+    washers.map(shower => Visit { id: shower.id, comes: shower.leaves + 20 * 6 }),
+    shed.sink.bowls,
+    _ => 4 * 6,
+  )
+
+  for tick, moment in moments {
+    for id, camper in moment.campers {
+      expect camper.stage == modelled_stage(tick, showers[id], sinks.get(id))
+      expect camper.waited == max(min(tick, showers[id].enters) - showers[id].comes, 0)
+      if camper.is_in_cubicle() { expect camper.place == showers[id].place }
+      if camper.stage == :washing_up { expect camper.place == sinks[id].place }
+    }
+  }
+}
