@@ -14,6 +14,15 @@ pub type Change =
   | cold_tank(ColdTank)
 
 pub fn Change.applied_to(self, shed: Shed) -> Shed {
+  // It changes the part that it names, and no other.
+  claim result.cubicles == (if self is :cubicles(count) { count } else { shed.cubicles })
+  claim result.head == (if self is :head(head) { head } else { shed.head })
+  claim result.timer == (if self is :timer(timer) { timer } else { shed.timer })
+  claim result.heater == (if self is :heater(heater) { heater } else { shed.heater })
+  claim result.hot_tank == (if self is :hot_tank(tank) { tank } else { shed.hot_tank })
+  claim result.cold_tank == (if self is :cold_tank(tank) { tank } else { shed.cold_tank })
+  claim result.sink == shed.sink
+
   match self {
     :cubicles(cubicles) => Shed { ..shed, cubicles }
     :head(head) => Shed { ..shed, head }

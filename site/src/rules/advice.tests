@@ -1,3 +1,5 @@
+import ./outcome { Complaint }
+
 fn tip(change: Change, shed: Shed, field: Field) -> Tip? {
   weigh(change, shed, field, try_out(Plan(shed, field)))
 }
@@ -24,4 +26,25 @@ test "nor is a pump that would leave no room for the heater" {
   shed = Shed { heater: :instant_7, cubicles: 4 }
   expect tip(:cold_tank(:large), shed, Field { cable: :amps_80 }) is not none
   expect tip(:cold_tank(:large), shed, Field {}) is none
+}
+
+test "a change that pleases everyone just as before, at the same price, isn't a tip" {
+  expect tip(:timer(:five), Shed { timer: :seven }, few) is none
+  expect tip(:timer(:untimed), Shed { timer: :seven }, few)?.extra_price == -190
+}
+
+test "every change is tried, once" (change: Change) {
+  expect changes().sum(alternatives => alternatives.count(it => it == change)) == 1
+}
+
+fn ranked(happy: Int, complaint: Complaint, extra_price: Int) -> Tip {
+  verdict = Outcome { ..try_out(Plan(Shed {}, few)), happy, complaints: [complaint] }
+  Tip { change: :cubicles(1), verdict, extra_price }
+}
+
+test "tips go by happy campers, then by grumbling, and only then by price" {
+  best_first = [
+    ranked(4, :cold, 900), ranked(3, :weak, 500), ranked(3, :weak, 600), ranked(3, :cold, 0),
+  ]
+  expect best_first.reversed().sorted_by(it => it.rank()) == best_first
 }

@@ -1,5 +1,7 @@
 import ./campers { Shower }
 import ./choices { Field, Shed }
+import ./clock { last_tick }
+import ./morning { record }
 
 // This is Bethan, who likes seven minutes.
 fn after_shower(coldest: Int, lowest_pressure: Int, waited: Int = 0) -> Camper {
@@ -34,4 +36,33 @@ test "five campers in one cubicle are all happy, though a timer stops three of t
   found = try_out(Plan(shed, Field { party: 1, pace: :lazy, pipe_flow: 12 }))
   expect (found.happy, found.cut_short, found.longest_wait, found.grumbling()) == (5, 3, 0, 0)
   expect found.lowest_pressure == 167 and found.first_lukewarm is none
+}
+
+// Everyone likes more than three minutes, but one cubicle can't get thirty through by ten.
+test "the timer only stops those who got under the water" {
+  plan = Plan(Shed { cubicles: 1, timer: :three }, Field { party: 6 })
+
+  // The first starts at 7:11, and the rest follow seven minutes apart until 9:59.
+  expect try_out(plan).cut_short == 25
+}
+
+test "trying a shed out gives the verdict that its recording ends with" (shed: Shed, field: Field) {
+  set_time_limit(120s)
+  expect try_out(Plan(shed, field)) == outcome(record(Plan(shed, field))[last_tick])
+}
+
+fn verdict(happy: Int, complaints: List<Complaint>) -> Outcome {
+  Outcome { ..try_out(Plan(Shed {}, Field { party: 1 })), happy, complaints }
+}
+
+test "one more happy camper counts for more than any grumbling" {
+  expect verdict(3, [:unserved, :unserved]).beats(verdict(2, [:weak, :weak, :weak]))
+  expect not verdict(2, [:weak, :weak, :weak]).beats(verdict(3, [:unserved, :unserved]))
+}
+
+test "among the unhappy, no shower is worse than a cold one, then lukewarm, then weak" {
+  best_first = [Complaint.weak, :lukewarm, :cold, :unserved].map(made => verdict(4, [made]))
+  for at, one in best_first {
+    for other_at, other in best_first { expect one.beats(other) == (at < other_at) }
+  }
 }

@@ -1,3 +1,5 @@
+import ./equipment { Sink, Timer }
+
 fn run(shed: Shed, field: Field) -> Finding? {
   var search = Search(shed, field)
   while not search.is_over() { search.try_next() }
@@ -30,4 +32,33 @@ test "if the timers rush somebody whatever is built, it settles for the rest" {
 
 test "nothing is found when every heater is ruled out" {
   expect run(Shed {}, Field { hookup: :amps_16 }) is none
+}
+
+// This lists the sheds in its own way, and counts two as the same if they're built alike.
+fn buildable(timer: Timer, sink: Sink, field: Field) -> Set<Plan> {
+  var plans = Set<Plan>()
+  for number in 0..4 * 3 * 8 * 4 * 4 {
+    shed = Shed {
+      cubicles: number % 4 + 1,
+      head: Head.all[number / 4 % 3],
+      heater: Heater.all[number / 12 % 8],
+      hot_tank: HotTank.all[number / 96 % 4],
+      cold_tank: ColdTank.all[number / 384],
+      timer,
+      sink,
+    }
+
+    if Plan(shed, field).heater is not none { plans.add(Plan(shed, field)) }
+  }
+
+  plans
+}
+
+test "the search lines up every shed that can be built, by price" (shed: Shed, field: Field) {
+  set_time_limit(120s)
+  plans = Search(shed, field).dearest_first.map(it => Plan(it, field))
+  expect Set.of(plans) == buildable(shed.timer, shed.sink, field)
+
+  prices = plans.map(plan => total_price(plan))
+  expect prices == prices.sorted().reversed()
 }
