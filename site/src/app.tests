@@ -1,16 +1,49 @@
 import test_tabs { css, open_tab }
+import ./rules/equipment { Heater }
 
 with test_tabs
 
 test "heaters that the cable can't carry can't be picked" {
   tab = open_tab("/")
   expect tab.texts(css(".cable-meter small")) == ["The 63 A cable has 32.3 A left for a heater."]
+  expect tab.texts(css(".cable-bar .heater")) == ["Heater"]
   expect tab.texts(css(".ruled-out span")) == ["9 kW immersion", "10.8 kW instant"]
   expect tab.is_disabled("Heater: 9 kW immersion") and not tab.is_disabled("Heater: 7.2 kW instant")
 
   tab.click("Cold tank: 100 L")
   expect tab.texts(css(".cable-meter small")) == ["The 63 A cable has 30.4 A left for a heater."]
   expect tab.is_disabled("Heater: 7.2 kW instant")
+}
+
+test "each heater's tile gives the amps that it takes" {
+  expect open_tab("/").texts(css(".heaters small")) == [
+    "13.0 A · £60",
+    "26.1 A · £190",
+    "39.1 A · ruled out",
+    "4.3 A · £1,900",
+    "31.3 A · £220",
+    "47.0 A · ruled out",
+    "0.5 A · £1,600",
+    "0.3 A · £1,250",
+  ]
+}
+
+// Five 10 amp hookups and the lights take all of a 50 amp cable. The page still knows which heater
+// she asked for, so as to say why it's gone, and this is what stops it from showing that one.
+test "whichever heater is ruled out, nothing on the page is heated, priced or drawn by it" {
+  heater = each(Heater.all)
+  field = `"field":{"cable":"amps_50","hookup":"amps_10","party":1}`
+  tab = open_tab(`/?design={"shed":{"head":"eco","heater":"` + heater.name + `"},` + field + "}")
+  expect tab.texts(css(".verdict .alert")) == [
+    "Every heater is ruled out, since the cable is 0.7 A over without one. It needs fewer or smaller hookups, or a bigger cable.",
+  ]
+  expect tab.texts(css(".verdict .badge")) == ["cold × 5"]
+  expect tab.count(css(".heaters input:checked")) == 0 and tab.count(css(".no-heater")) == 1
+  expect tab.texts(css(".load")) == ["50 A cable, carrying 50.7 A with everything on"]
+  expect tab.texts(css(".cable-bar .heater")) == [""]
+  expect tab.texts(css("#equipment td:nth-child(3)")) == ["£760", "£90", "£190", "£140"]
+  expect tab.texts(css("#running-cost td:nth-child(1)")) == ["Water", "Lights and fan"]
+  expect tab.has_text(css("#questions"), "The heater that I wanted is ruled out.")
 }
 
 test "a heater goes when the hookups grow, and comes back when they shrink" {

@@ -75,7 +75,11 @@ pub fn Plan.load(self) -> Int {
 }
 
 // The hookups, the lights and the pump can be too much by themselves.
-pub fn Plan.is_overloaded(self) -> Bool { @budget().spare() < 0 }
+pub fn Plan.is_overloaded(self) -> Bool {
+  claim result == (@load() > @field.cable.amps * 230)
+
+  @budget().spare() < 0
+}
 
 // The list of heaters greys out just those that a Plan would refuse.
 pub proof fn only_overloads_are_ruled_out(heater: Heater, plan: Plan) {

@@ -1,3 +1,5 @@
+import ./choices { Cable, Hookup }
+
 fn allowed(shed: Shed, field: Field) -> List<Heater> {
   Heater.all.filter(heater => Plan(Shed { ..shed, heater }, field).heater == heater)
 }
@@ -27,4 +29,10 @@ test "only a heater that's fitted and isn't instant has a hot tank" {
   expect Plan(Shed {}, Field {}).hot_tank == some(:medium)
   expect Plan(Shed { heater: :gas_instant }, Field {}).hot_tank is none
   expect Plan(Shed { heater: :immersion_9 }, Field {}).hot_tank is none
+}
+
+// The proofs take these figures on trust. A saved design or a link goes by the names.
+test "each cable and hookup carries the amps that it's named for" {
+  for cable in Cable.all { expect cable.name == "amps_{cable.amps}" }
+  for hookup in Hookup.all { expect hookup.name == "amps_{hookup.amps}" }
 }

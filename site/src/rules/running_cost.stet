@@ -30,8 +30,22 @@ pub fn daily_charges(end: Morning, tariff: Tariff) -> List<Charge> {
       "Heating the water" => pays_for(line, end.plan.heater, end.hot_water.delivered * day / 100)
       "Keeping the tank hot" =>
         end.plan.hot_tank is some(tank) and pays_for(line, end.plan.heater, tank.daily_loss * 3600)
-      else => line.label is "Water" | "Pump" | "Lights and fan"
+      "Water" =>
+        line.meter == :water and (line.used * 100_000 - end.water.drawn * day).abs() <= 50_000
+      else => line.label is "Pump" | "Lights and fan" and line.meter == :electricity
     }
+  }
+
+  // The water is paid for once, and every line is at her own rate, to the nearest penny.
+  claim result.count(line => line.label == "Water") == 1
+  claim every line in result {
+    rate = match line.meter {
+      :water => tariff.water
+      :electricity => tariff.electricity
+      :lpg => tariff.lpg
+    }
+
+    (line.pence * 1000 - line.used * rate).abs() <= 500
   }
 
   // She never pays for gas without a gas heater, and nothing that she uses earns her money.
