@@ -13,6 +13,16 @@ test "the first tip does what it says" {
   expect tab.texts(css(".verdict h2")) == ["{promised} of 20 campers get a good shower"]
 }
 
+// The 6 kW immersion and the 300 L tank would help too, but less.
+test "each part of the shed offers its best change, and the best three of those are shown" {
+  tab = open_tab("/")
+  wait(1s)
+  expect tab.texts(css(".tip strong"))
+    == ["Fit eco heads", "Switch to the LPG boiler", "Use a 500 L hot tank"]
+  expect tab.texts(css(".tip small"))
+    == ["10 good showers, £30 more", "9 good showers, £1,540 more", "8 good showers, £860 more"]
+}
+
 test "a shed that pleases everyone is offered savings, largest first" {
   tab = open_small_morning()
   wait(1s)
@@ -51,6 +61,14 @@ test "the search builds a shed that pleases everyone" {
   wait(1s)
   expect tab.texts(css(".verdict h2")) == ["All 20 campers get a good shower"]
   expect tab.has_text(css(".toast"), "This is the cheapest shed to buy that pleases everyone")
+}
+
+test "the search owns up when the best that it finds doesn't please everyone" {
+  tab = open_small_morning()
+  for step in ["Timers: 3 min", "Find the cheapest that works"] { tab.click(step) }
+  wait(1s)
+  expect tab.texts(css(".verdict h2")) == ["3 of 5 campers get a good shower"]
+  expect tab.has_text(css(".toast"), "No shed pleases everyone")
 }
 
 test "a choice that's made during the search stands" {

@@ -51,3 +51,11 @@ test "the pressure is drawn as trouble just while it's weak, and the page opens 
   expect tab.attribute(css("svg.lane-pressure .trouble"), "d") == "M0 0H228V30H243V0H1081V0z"
   expect tab.texts(css(".clock")) == ["7:38"]
 }
+
+// Alun washes up from 7:49, while Dai is dressing.
+test "the showers read as off while only a hot tap is running" {
+  tab = open_small_morning()
+  tab.click("Washing-up sink: Hot tap")
+  tab.type("Time of day", "50")
+  expect tab.texts(css(".timeline dd")) == ["1 person", "2.45 bar", "off"]
+}

@@ -52,3 +52,20 @@ test "Easter's colder mains turn lukewarm showers cold, at the same times" {
   expect tab.texts(css(".verdict .badge")) == ["cold × 5"]
   expect tab.texts(css(".is-bad")) == ["7:21, Alun"] and tab.texts(css(".temperature")) == ["25 °C"]
 }
+
+// One goes in every seven minutes from 7:20, so by ten 22 have left and 23 have had their 18
+// litres. The 24th is Yasmin, who has been queueing since 7:51.
+test "the verdict and the cost take in the whole morning, right up to ten" {
+  shed = `"shed":{"cubicles":1,"head":"eco","timer":"three","sink":"no_sink"}`
+  tab = open_tab("/?design=\{{shed}," + `"field":{"party":6,"pace":"rush"}}`)
+  expect tab.texts(css(".complaint-unserved")) == ["still waiting at ten × 8"]
+  expect tab.texts(css(".verdict dd"))[1] == "129 min"
+  expect tab.texts(css("#running-cost td:nth-child(2)"))[0] == "{23 * 18 * 3 / 2} L"
+}
+
+test "a long wait is marked as bad, even if everyone is served in the end" {
+  tab = open_small_morning()
+  for choice in ["Hot tank: 500 L", "The field", "People on each pitch: 2"] { tab.click(choice) }
+  expect tab.count(css(".complaint-long_wait")) == 1 and tab.count(css(".complaint-unserved")) == 0
+  expect tab.texts(css(".is-bad")) == [tab.texts(css(".verdict dd"))[1]]
+}

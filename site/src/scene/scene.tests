@@ -77,3 +77,12 @@ test "after one shower, the tank's label is for its top, which is still hot" {
   tab.type("Time of day", "26")
   expect tab.texts(css(".hot-tank text")) == ["60 °C", "210 L"]
 }
+
+// At 8:05 Bethan is washing up, and Elin is under the shower.
+test "a cold tap runs cold while a shower runs hot" {
+  tab = open_small_morning()
+  tab.click("Washing-up sink: Cold tap")
+  tab.type("Time of day", "65")
+  expect tab.attribute(css(".shower .spray"), "stroke") == "rgb(244 146 72)"
+  expect tab.attribute(css(".sink .spray"), "stroke") == "rgb(70 148 220)"
+}
