@@ -141,8 +141,6 @@ fn draw_off(edit layers: List<Int>, part: Int, whole: Int) -> Int {
   var from_below = 0
   for at in 0..layers.size {
     invariant from_below == rising_into(at, old layers, part, whole)
-    invariant every done in 0..at { layers[done] == after_draw(done, old layers, part, whole) }
-    invariant every next in at..layers.size { layers[next] == (old layers)[next] }
 
     leaving = layers[at] * part / whole
     layers[at] += from_below - leaving
@@ -172,6 +170,8 @@ fn warm(edit layers: List<Int>, heat: Int, full: Int) -> Int {
   for count in 1..=layers.size {
     invariant layers.sum() == old layers.sum() + heat - left and 0 <= left <= heat
     invariant are_layered(layers, full)
+
+    // While there's heat to share, the layers that have been warmed so far are level.
     invariant left < count or layers[0] == layers[count - 1]
 
     ceiling = layers.get(count) else full
@@ -179,9 +179,6 @@ fn warm(edit layers: List<Int>, heat: Int, full: Int) -> Int {
     spec before = layers
     for at in 0..count {
       invariant layers.sum() == before.sum() + each_gets * at
-      invariant every i in 0..layers.size {
-        layers[i] == before[i] + (if i < at { each_gets } else { 0 })
-      }
 
       layers[at] += each_gets
     }

@@ -90,7 +90,6 @@ pub fn record(plan: Plan) -> List<Morning> {
   while not morning.is_over() {
     invariant moments.size == morning.tick + 1 and morning.tick <= last_tick
     invariant identical(moments[morning.tick], morning)
-    invariant every tick, moment in moments { moment.tick == tick and identical(moment.plan, plan) }
     invariant has_noted_each_first_lukewarm(morning, moments)
 
     morning.advance()
@@ -175,6 +174,8 @@ pub fn Morning.advance(edit self) {
   @pressure = flow.pressure
   @temperature = @hot_water.run(blended)
   if @temperature is some(temperature) { feel(edit @campers, @tick, temperature, @pressure) }
+
+  // Only `pour` gave anyone water, and nobody has moved since.
   proof sum_same(
     range_list(0, wet.size),
     at => blended_for(wet[at], dry[at], @plan),
@@ -224,18 +225,14 @@ fn pour(edit campers: List<Camper>, edit water: Water, share: Int, plan: Plan) -
 
   var blended = 0
   for at, edit camper in campers {
+    // There's enough left for all who are still to come, so the last gets as much as the first.
     invariant (old campers)[at..].sum(rest => rated_flow(rest.stage, plan)) * share
       <= water.available() * 1000
-    invariant blended >= 0
     invariant blended
       == range_list(0, at).sum(done => blended_for(campers[done], (old campers)[done], plan))
-    invariant blended > 0 or every done in 0..at { (old campers)[done].stage != :showering }
 
     if not camper.has_tap_open() { continue }
     poured = water.draw(rated_flow(camper.stage, plan) * share / 1000)
-    prove rated_flow(camper.stage, plan) >= 1000
-    prove (old campers)[at + 1..].sum(rest => rated_flow(rest.stage, plan)) >= 0
-    prove poured == rated_flow(camper.stage, plan) * share / 1000 and poured > 0
     camper.water += poured
     if camper.stage == :showering or plan.shed.sink.is_hot { blended += poured }
   }

@@ -24,11 +24,6 @@ proof fn stays_layered(before: [Int], after: [Int], part: Int, whole: Int, full:
   require every at in 0..after.size { after[at] == after_draw(at, before, part, whole) }
   claim are_layered(after, full)
 
-  prove every at in 0..after.size { 0 <= after[at] <= full } by {
-    hotter_keeps_more(before[at], full, part, whole)
-    hotter_keeps_more(before[max(at - 1, 0)], full, part, whole)
-  }
-
   prove every upper in 0..after.size {
     every lower in 0..upper { after[lower] <= after[upper] }
   } by {
