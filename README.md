@@ -28,27 +28,54 @@ compared with a real shed. "How it's worked out", at the foot of the page, gives
 
 ## The rules that it keeps
 
-These are proved, for every choice and at every ten-second step from 7:00 to 10:00.
+These are proved, for every choice and at every ten-second step from 7:00 to 10:00. The first three
+are the brief's.
 
 - **Water drawn equals water supplied plus the fall in storage.** That's exact to the millilitre, and
   holds for the sum of what each camper has had. The supply is never more than the pipe could have
   carried, and the cold tank is never overfull or less than empty. The figures still add up once
   they're rounded to litres. (water.stet, morning.stet)
 - **Every camper is counted once, as served or still waiting.** Each is on the site exactly once, the
-  two counts add up to a full site, and nobody who has been served goes back to waiting.
+  two counts add up to a full site, and nobody who has been served goes back to waiting. Anyone who's
+  served has had a shower of at least three minutes, and a shower gives some water at every step.
   (campers.stet, morning.stet)
 - **A heater that would overload the cable is ruled out, and no other is.** The load is every hookup
-  at its full rating, the lights, any pump and the heater, going by the watts in equipment.stet. The
-  morning, the drawing and the lists are all made from a `Plan`, which can't hold such a heater.
-  (plan.stet)
+  at its full rating, the lights, any pump and the heater. A `Plan` can't hold such a heater, and
+  doesn't keep the one that was asked for. (plan.stet)
+  - The equipment list names the fitted heater and no other, and its total is the price of just
+    what's built. (shopping.stet)
+  - The running cost pays once for the heat that was delivered and once for the tank's leak, in the
+    fitted heater's fuel and at its efficiency. With no heater it pays for neither. The water is paid
+    for once, and every line is at your rate. (running_cost.stet)
+  - No suggestion, and no shed that the search finds, has a heater that's ruled out. A suggestion
+    changes one part, and carries the verdict and the extra price of the shed that it leads to.
+    (advice.stet, search.stet)
+- **The taps get no more heat than the tank began with, plus what the fitted heater could give.** A
+  shower is always between the mains and 40 °C, and as warm as its share of that heat makes it. It
+  gets less than the heat for 40 °C only if the top of the tank is cooler than that, or an instant
+  heater is flat out, or there's no heater. A tank's heater runs flat out until the tank is back at
+  60 °C. (heat.stet, morning.stet)
+- **The first lukewarm shower is the first that ran under 37 °C,** and the camper who's named was in
+  it. If none is given, there was none. (morning.stet, outcome.stet)
+- **Both queues are first come, first served.** No two share a cubicle or a bowl, and nobody queues
+  while one stands empty. (queues.stet, morning.stet)
+
+The proofs stop at the edge of rules/. They take the watts, litres and prices in equipment.stet and
+choices.stet as given. They don't rule out a panic: that one step never draws more than a layer of
+the hot tank is checked at run time, and tested with every outlet open on the smallest tank.
 
 The rest is only tested, mostly against answers that were worked out by hand.
 
-- How much water each outlet gets, and its pressure and temperature.
-- That the queue is first come, first served, that no two share a cubicle, and that everyone who's
-  served has had a shower. These are tried on generated sheds and fields.
-- The verdict, the prices, the running cost, the suggestions and the search.
-- That the page shows the right figures, charts and drawing, and saving, Undo and links.
+- When each camper comes and how long each stage takes, and so how many are served by ten. Their
+  stages and waits are also compared with a plain model of the queues, on generated sheds and fields.
+- How much water each outlet gets, its pressure, and how fast the cold tank refills.
+- How the cold climbs through the hot tank, and so just when its top cools.
+- The rest of the verdict, and the power that the pump and the lights use in a day.
+- That the suggestions are the best ones, that the search's shed is the cheapest, and that a shed
+  which they try out gets the same verdict as it does on the page.
+- That the page shows the right figures, charts and drawing, and saving, Undo and links. The page
+  does know which heater was asked for, so as to say why it's gone. A test rules out each heater in
+  turn, and reads back the verdict, the drawing and the lists.
 
 The printout and the dark colours were only checked by eye.
 
