@@ -77,3 +77,17 @@ test "a damaged link changes nothing" {
   tab = open_tab("/?design={design}")
   expect tab.has_text(css(".toast"), "That link is damaged") and tab.is_disabled("Start again")
 }
+
+test "looking at a link in another tab leaves her own design as it was" {
+  hers = open_tab("/")
+  for choice in ["Cubicles: 3", "Timers: 5 min"] { hers.click(choice) }
+
+  looking = open_tab(`/?design={"shed":{"cubicles":1}}`)
+  expect looking.is_checked("Cubicles: 1")
+  wait(1s)
+  looking.close()
+  expect hers.is_checked("Cubicles: 3") and hers.is_enabled("Undo")
+
+  hers.reload()
+  expect hers.is_checked("Cubicles: 3") and hers.is_checked("Timers: 5 min")
+}
