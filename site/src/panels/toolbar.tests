@@ -1,4 +1,6 @@
+import json
 import test_tabs { css, open_tab, wait }
+import ../rules/choices { Cubicles, PipeFlow }
 
 with test_tabs
 
@@ -90,4 +92,31 @@ test "looking at a link in another tab leaves her own design as it was" {
 
   hers.reload()
   expect hers.is_checked("Cubicles: 3") and hers.is_checked("Timers: 5 min")
+}
+
+type Dabble = follow(Choices) | pick(Cubicles) | slide(PipeFlow) | start_again | reload
+type Dabbles = List<Dabble> where it.size <= 5
+
+test "nothing that she does with a link changes her own design, unless she keeps it" (
+  link: Choices,
+  dabbles: Dabbles,
+) {
+  set_time_limit(120s)
+  tab = open_tab("/")
+  tab.click("Timers: 5 min")
+  hers = tab.stored(:local, "shower-block")
+  for dabble in [Dabble.follow(link)] + dabbles {
+    match dabble {
+      :follow(choices) => tab.visit("/?design={json.encode(choices)}")
+      :pick(count) => for step in ["The shed", "Cubicles: {count}"] { tab.click(step) }
+      :slide(flow) => {
+        tab.click("The field")
+        tab.type("Water pipe", "{flow}")
+      }
+      :start_again => if tab.is_enabled("Start again") { tab.click("Start again") }
+      :reload => tab.reload()
+    }
+
+    expect tab.stored(:local, "shower-block") == hers
+  }
 }
