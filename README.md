@@ -21,7 +21,8 @@ It's written in Stet, whose pages are experimental. It has only been tried in Ch
 5. Print or download the equipment list and the daily running cost, or copy a link for your plumber.
 
 The design is kept in the browser, and every change can be undone until the page is reloaded or
-another tab changes it.
+another tab changes it. A link opens beside your own design, in that tab alone, and only replaces
+yours if you choose to keep it.
 
 This is a sketch to talk over, and not a survey. The prices are guesses, and the model hasn't been
 compared with a real shed. "How it's worked out", at the foot of the page, gives what it assumes.

@@ -35,6 +35,20 @@ html, body { background: var(--paper) }
 
 .toolbar { display: flex; flex-wrap: wrap; gap: 0.15rem }
 
+.link-notice {
+  display: flex;
+  flex-wrap: wrap;
+  gap: 0.5rem;
+  align-items: center;
+  width: 100%;
+  padding: 0.5rem 1rem;
+  border: 1px solid var(--power);
+  border-radius: 14px;
+  background: color-mix(in srgb, var(--power) 15%, var(--card));
+
+  p { flex: 1 1 20rem }
+}
+
 .workbench {
   display: grid;
   grid-template-columns: 21.5rem minmax(0, 1fr);

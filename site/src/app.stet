@@ -12,7 +12,7 @@ import ./panels/sheet { Sheet }
 import ./panels/suggestions { Suggestions }
 import ./panels/tallies { Tallies }
 import ./panels/timeline { Timeline }
-import ./panels/toolbar { Toolbar }
+import ./panels/toolbar { LinkNotice, Toolbar }
 import ./panels/transport { Transport }
 import ./panels/verdict { Verdict }
 import ./playback
@@ -31,6 +31,7 @@ view Page() {
       <p>"Five pitches, one thin pipe and a modest cable. Will the hot water last?"</p>
     </hgroup>
     <Toolbar/>
+    <LinkNotice/>
   </header>
   <main class="workbench">
     <Forms/>

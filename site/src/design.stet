@@ -8,12 +8,23 @@ import ./rules/outcome { outcome }
 import ./rules/plan { Plan }
 import ./rules/running_cost { daily_charges }
 
+// A link's design is open beside her own. While it is, it's the one that's shown and changed.
+data Designs { own: Choices, linked: Choices? }
+
+fn Designs.showing(self, next: Choices) -> Designs {
+  if @linked is none { Designs { ..self, own: next } } else { Designs { ..self, linked: next } }
+}
+
 live saved = storage.slot("shower-block", Choices {}, on.outside_change: follow_other_tab())
+live saved_link = storage.slot<Choices?>("shower-block-link", none, area: :tab)
 
 // This is a copy of what's saved, so that the page goes on working in a browser that won't save.
-pub var chosen = @saved.value
-var history = undo.History<Choices>.new()
+var designs = Designs { own: @saved.value, linked: @saved_link.value }
+var history = undo.History<Designs>.new()
 var was_sliding = false
+
+pub live chosen = @designs.linked else @designs.own
+pub live is_linked = @designs.linked is not none
 
 pub live shed = @chosen.shed
 pub live field = @chosen.field
@@ -33,39 +44,51 @@ pub fn set_field(next: Field) { choose(Choices { ..@chosen, field: next }) }
 
 pub fn set_tariff(next: Tariff) { choose(Choices { ..@chosen, tariff: next }) }
 
-pub fn choose(next: Choices) {
-  if next == @chosen { return }
-  @history.record(@chosen)
-  show(next)
+pub fn choose(next: Choices) { step_to(@designs.showing(next)) }
+
+// Someone with no design has nothing to lose, so the link's becomes theirs.
+pub fn open_link(linked: Choices) {
+  if @saved.found is none { choose(linked) } else { step_to(Designs { ..@designs, linked }) }
 }
+
+pub fn keep_link() { step_to(Designs { own: @chosen, linked: none }) }
+
+pub fn close_link() { step_to(Designs { ..@designs, linked: none }) }
 
 // However far the slider is moved, that's one step to undo.
 pub fn set_pipe_flow(pipe_flow: PipeFlow) {
   if pipe_flow == @field.pipe_flow { return }
-  next = Choices { ..@chosen, field: Field { ..@field, pipe_flow } }
-  if @was_sliding { show(next) } else { choose(next) }
+  next = @designs.showing(Choices { ..@chosen, field: Field { ..@field, pipe_flow } })
+  if @was_sliding { show(next) } else { step_to(next) }
   @was_sliding = true
 }
 
 pub fn step_back() {
-  var earlier = copy @chosen
+  var earlier = copy @designs
   if @history.undo(edit earlier) { show(earlier) }
 }
 
 pub fn step_forward() {
-  var later = copy @chosen
+  var later = copy @designs
   if @history.redo(edit later) { show(later) }
 }
 
-fn show(next: Choices) {
+fn step_to(next: Designs) {
+  if next == @designs { return }
+  @history.record(@designs)
+  show(next)
+}
+
+fn show(next: Designs) {
+  if next.own != @designs.own { @saved.set(next.own) }
+  if next.linked != @designs.linked { @saved_link.set(next.linked) }
   @was_sliding = false
-  @chosen = next
-  @saved.set(next)
+  @designs = next
 }
 
 // Another tab has saved. The history goes, or Undo would erase that tab's work.
 fn follow_other_tab() {
-  @chosen = @saved.value
+  @designs.own = @saved.value
   @was_sliding = false
   @history.clear()
 }

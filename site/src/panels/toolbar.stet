@@ -28,13 +28,19 @@ task open_link {
     return
   }
 
-  design.choose(linked)
-  if design.can_undo {
-    toasts.show(
-      "This is the design from the link. Undo brings back the one you had.",
-      duration: 10s,
-    )
-  }
+  design.open_link(linked)
+}
+
+pub view LinkNotice() {
+  if not design.is_linked { return }
+
+  <div class="link-notice screen-only">
+    <p role="status">
+      "This design came from a link, and goes when you close the tab. Your own is still saved."
+    </p>
+    <button class="small" on.click={design.close_link()}>"Back to mine"</button>
+    <button class="small" on.click={design.keep_link()}>"Keep this in place of mine"</button>
+  </div>
 }
 
 pub view Toolbar() {

@@ -1,5 +1,5 @@
 import json
-import test_tabs { css, open_tab, wait }
+import test_tabs { BrowserTab, css, open_tab, wait }
 import ../rules/choices { Cubicles, PipeFlow }
 
 with test_tabs
@@ -92,6 +92,59 @@ test "looking at a link in another tab leaves her own design as it was" {
 
   hers.reload()
   expect hers.is_checked("Cubicles: 3") and hers.is_checked("Timers: 5 min")
+}
+
+fn open_link_over_her_own() -> BrowserTab {
+  tab = open_tab("/")
+  tab.click("Cubicles: 3")
+  expect tab.count(css(".link-notice")) == 0
+  tab.visit(`/?design={"shed":{"cubicles":1}}`)
+  tab
+}
+
+test "a link's design keeps its changes over a reload, and she can still go back to her own" {
+  tab = open_link_over_her_own()
+  tab.click("Timers: 5 min")
+  tab.reload()
+  expect tab.is_checked("Cubicles: 1") and tab.is_checked("Timers: 5 min")
+
+  tab.click("Back to mine")
+  expect tab.is_checked("Cubicles: 3") and tab.is_checked("Timers: None")
+  tab.click("Undo")
+  expect tab.is_checked("Timers: 5 min") and tab.count(css(".link-notice")) == 1
+  tab.click("Redo")
+  tab.reload()
+  expect tab.is_checked("Cubicles: 3") and tab.count(css(".link-notice")) == 0
+}
+
+test "keeping a link's design saves it in place of hers, and that can be undone" {
+  tab = open_link_over_her_own()
+  for step in ["Timers: 5 min", "Keep this in place of mine"] { tab.click(step) }
+  other = open_tab("/")
+  expect other.is_checked("Cubicles: 1") and other.is_checked("Timers: 5 min")
+  expect tab.count(css(".link-notice")) == 0
+
+  tab.click("Undo")
+  wait(1s)
+  expect other.is_checked("Cubicles: 3") and tab.is_checked("Cubicles: 1")
+}
+
+test "she can work on her own design in one tab, and on a link's in another" {
+  linked = open_link_over_her_own()
+  hers = open_tab("/")
+  hers.click("Cubicles: 4")
+  linked.click("Timers: 5 min")
+  wait(1s)
+  expect hers.is_checked("Timers: None") and linked.is_checked("Cubicles: 1")
+
+  linked.click("Back to mine")
+  expect linked.is_checked("Cubicles: 4") and linked.is_checked("Timers: None")
+}
+
+test "someone with no design of their own keeps the link's" {
+  open_tab(`/?design={"shed":{"cubicles":1}}`).close()
+  tab = open_tab("/")
+  expect tab.is_checked("Cubicles: 1") and tab.count(css(".link-notice")) == 0
 }
 
 type Dabble = follow(Choices) | pick(Cubicles) | slide(PipeFlow) | start_again | reload
