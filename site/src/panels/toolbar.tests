@@ -29,6 +29,24 @@ test "sliding the pipe's flow is one step" {
   expect tab.value("Water pipe") == "14" and tab.is_disabled("Undo")
 }
 
+test "two drags of the pipe's slider are two steps" {
+  tab = open_tab("/")
+  tab.click("The field")
+  for (from, to) in [(120.0, 200.0), (200.0, 40.0)] {
+    tab.point_at("Water pipe", from, 5.0)
+    tab.pointer_down()
+    tab.point_at("Water pipe", (from + to) / 2.0, 5.0)
+    tab.point_at("Water pipe", to, 5.0)
+    tab.pointer_up()
+  }
+
+  expect tab.value("Water pipe") == "7"
+  tab.click("Undo")
+  expect tab.value("Water pipe") == "21"
+  tab.click("Undo")
+  expect tab.value("Water pipe") == "14" and tab.is_disabled("Undo")
+}
+
 test "the design is still there after a reload" {
   tab = open_tab("/")
   tab.click("Heater: 2.8 kW heat pump")
