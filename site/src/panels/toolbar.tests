@@ -47,6 +47,44 @@ test "two drags of the pipe's slider are two steps" {
   expect tab.value("Water pipe") == "14" and tab.is_disabled("Undo")
 }
 
+type Gesture = drag | arrow_keys | tile | rate
+
+// Each `turn` sets a value that the others don't.
+fn make(gesture: Gesture, turn: Int, tab: BrowserTab) {
+  match gesture {
+    :drag => {
+      tab.fire_event("Water pipe", "pointerdown")
+      for flow in [10 * turn - 1, 10 * turn] { tab.type("Water pipe", "{flow}") }
+      tab.fire_event("Water pipe", "pointerup")
+    }
+    :arrow_keys => {
+      for control in ["The field", "Water pipe"] { tab.focus(control) }
+      for flow in [10 * turn - 1, 10 * turn] { tab.type("Water pipe", "{flow}") }
+    }
+    :tile => tab.click("People on each pitch: {turn}")
+    :rate => {
+      tab.type("LPG, pence a kWh", "{turn}")
+      tab.press("enter")
+    }
+  }
+}
+
+test "whichever two changes she makes in a row, Undo and Redo stop between them" {
+  tab = open_tab("/")
+  for step in ["The field", "Season: Easter"] { tab.click(step) }
+  before = tab.stored(:local, "shower-block")
+  make(each(Gesture.all), 1, tab)
+  between = tab.stored(:local, "shower-block")
+  make(each(Gesture.all), 2, tab)
+  after = tab.stored(:local, "shower-block")
+  expect before != between and between != after
+
+  for (step, design) in [("Undo", between), ("Undo", before), ("Redo", between), ("Redo", after)] {
+    tab.click(step)
+    expect tab.stored(:local, "shower-block") == design
+  }
+}
+
 test "the design is still there after a reload" {
   tab = open_tab("/")
   tab.click("Heater: 2.8 kW heat pump")
