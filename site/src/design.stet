@@ -55,13 +55,15 @@ pub fn keep_link() { step_to(Designs { own: @chosen, linked: none }) }
 
 pub fn close_link() { step_to(Designs { ..@designs, linked: none }) }
 
-// However far the slider is moved, that's one step to undo.
+// However far the slider is moved before `end_slide`, that's one step to undo.
 pub fn set_pipe_flow(pipe_flow: PipeFlow) {
   if pipe_flow == @field.pipe_flow { return }
   next = @designs.showing(Choices { ..@chosen, field: Field { ..@field, pipe_flow } })
   if @was_sliding { show(next) } else { step_to(next) }
   @was_sliding = true
 }
+
+pub fn end_slide() { @was_sliding = false }
 
 pub fn step_back() {
   var earlier = copy @designs

@@ -26,6 +26,8 @@ view Supply() {
         max="30"
         value={field.pipe_flow}
         on.input={design.set_pipe_flow(value)}
+        on.pointerdown={design.end_slide()}
+        on.blur={design.end_slide()}
       />
     </label>
     <small id="bucket-test">
