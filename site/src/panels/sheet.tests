@@ -92,3 +92,11 @@ test "a shed that leaves campers unwashed isn't passed off as cheap" {
   expect tab.texts(css(".caveat"))
     == ["This is low, since it leaves out the showers that hadn't been had by ten."]
 }
+
+// These heads would use 720 litres a day, and a 4 litre pipe gives them a third of what they want.
+test "a shed whose showers only dribble isn't passed off as cheap" {
+  shed = `"shed":{"head":"drench","hot_tank":"huge"}`
+  tab = open_tab("/?design=\{{shed}," + `"field":{"pipe_flow":4,"party":1}}`)
+  expect tab.texts(css(".verdict .badge")) == ["weak × 5"]
+  expect tab.texts(css(".caveat")) == ["This is low, since the weak showers use less water."]
+}
