@@ -49,6 +49,8 @@ pub fn cost_warning(verdict: Outcome) -> Text? {
     return "This is low, since some of the water never gets properly hot."
   }
 
+  if verdict.count(:weak) > 0 { return "This is low, since the weak showers use less water." }
+
   none
 }
 
