@@ -69,3 +69,14 @@ test "a long wait is marked as bad, even if everyone is served in the end" {
   expect tab.count(css(".complaint-long_wait")) == 1 and tab.count(css(".complaint-unserved")) == 0
   expect tab.texts(css(".is-bad")) == [tab.texts(css(".verdict dd"))[1]]
 }
+
+// Five 6 amp hookups leave 460 W of a 32 amp cable. The lights take 150, and the pump 450.
+test "when it's the pump that overloads the cable, she's told that she could do without it" {
+  shed = `"shed":{"heater":"gas_boiler","cold_tank":"small"}`
+  tab = open_tab("/?design=\{{shed}," + `"field":{"cable":"amps_32"}}`)
+  expect tab.texts(css(".verdict .alert")) == [
+    "Every heater is ruled out, since the cable is 0.6 A over without one. It needs fewer or smaller hookups, a bigger cable, or no cold tank and pump.",
+  ]
+  tab.click("Cold tank: None")
+  expect tab.is_checked("Heater: LPG boiler")
+}
