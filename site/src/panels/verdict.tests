@@ -1,5 +1,6 @@
 import test_tabs { css, open_tab, role }
 import ../helpers { open_small_morning, open_weak_morning }
+import ../rules/choices { Cable, Hookup }
 
 with test_tabs
 
@@ -79,4 +80,18 @@ test "when it's the pump that overloads the cable, she's told that she could do 
   ]
   tab.click("Cold tank: None")
   expect tab.is_checked("Heater: LPG boiler")
+}
+
+test "an overloaded cable is blamed on the pump just when a heater would fit without it" {
+  (cable, hookups, hookup) = (each(Cable.all), each(0..=5), each(Hookup.all))
+
+  // Three spare amps carry the lights and the pump.
+  if cable.amps - hookups * hookup.amps >= 3 { return }
+
+  field = "\"cable\":\"{cable.name}\",\"hookups\":{hookups},\"hookup\":\"{hookup.name}\""
+  tab = open_tab(`/?design={"shed":{"cold_tank":"small"},"field":{"party":1,` + field + "}}")
+  expect tab.count(css(".ruled-out")) == 8
+  is_blamed = tab.has_text(css(".verdict .alert"), "pump")
+  tab.click("Cold tank: None")
+  expect is_blamed == (tab.count(css(".ruled-out")) < 8)
 }
