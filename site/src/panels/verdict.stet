@@ -1,7 +1,9 @@
 // How the whole morning goes, in a sentence and five figures.
 import ../design
+import ../rules/choices { Shed }
 import ../rules/clock { time_of_day }
 import ../rules/outcome { Complaint, Outcome }
+import ../rules/plan { Plan }
 import ../rules/running_cost { total_pence }
 import ../rules/shopping { total_price }
 import ../words { amps, bar, headline, minutes, pounds, pounds_and_pence }
@@ -60,9 +62,17 @@ view RuledOut() {
 
   <p class="alert danger" role="alert">
     if spare < 0 {
-      "Every heater is ruled out, since the cable is {amps(-spare)} over without one. It needs fewer or smaller hookups, or a bigger cable."
+      "Every heater is ruled out, since the cable is {amps(-spare)} over without one. It needs {cures()}."
     } else {
       "The {wanted.label} is ruled out. It needs {amps(wanted.load)}, and the cable has {amps(spare)} left. The showers run cold until you pick another heater or free some power."
     }
   </p>
+}
+
+fn cures() -> Str {
+  if Plan(Shed { ..design.shed, cold_tank: :no_tank }, design.field).is_overloaded() {
+    "fewer or smaller hookups, or a bigger cable"
+  } else {
+    "fewer or smaller hookups, a bigger cable, or no cold tank and pump"
+  }
 }
