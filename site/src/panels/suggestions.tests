@@ -90,3 +90,17 @@ test "the search says so when no heater fits" {
   expect tab.has_text(css(".toast"), "No heater fits this cable")
   expect tab.is_visible("No one change to the shed does any better.")
 }
+
+// The tips leave the sink alone. Here its tap takes the pressure from two of the showers.
+test "with no tips, she isn't told that a change of sink couldn't help" {
+  shed = `"shed":{"cubicles":4,"head":"eco","timer":"five","heater":"gas_instant"}`
+  field = `"field":{"pipe_flow":9,"party":1,"season":"easter","pace":"lazy"}`
+  tab = open_tab("/?design=\{{shed},{field}}")
+  wait(1s)
+  expect tab.texts(css(".verdict h2")) == ["3 of 5 campers get a good shower"]
+  expect tab.texts(css(".tips"))
+    == ["Leaving the sink aside, no one change gives more good showers."]
+
+  tab.click("Washing-up sink: None")
+  expect tab.texts(css(".verdict h2")) == ["All 5 campers get a good shower"]
+}
