@@ -1,5 +1,11 @@
+import json
 import test_tabs { css, open_tab, wait }
 import ../helpers { open_small_morning }
+import ../rules/choices { Choices, Shed, cubicle_counts }
+import ../rules/equipment { ColdTank, Head, Heater, HotTank, Sink, Timer }
+import ../rules/outcome { try_out }
+import ../rules/plan { Plan }
+import ../rules/shopping { total_price }
 
 with test_tabs
 
@@ -103,4 +109,40 @@ test "with no tips, she isn't told that a change of sink couldn't help" {
 
   tab.click("Washing-up sink: None")
   expect tab.texts(css(".verdict h2")) == ["All 5 campers get a good shower"]
+}
+
+// Every shed that differs in one part, with that part's name. A new part stops this from compiling.
+fn neighbours(shed: Shed) -> List<(Str, Shed)> {
+  Shed { cubicles: _, head: _, timer: _, heater: _, hot_tank: _, cold_tank: _, sink: _ } = shed
+  cubicle_counts.map(cubicles => ("cubicles", Shed { ..shed, cubicles }))
+    + Head.all.map(head => ("heads", Shed { ..shed, head }))
+    + Timer.all.map(timer => ("timers", Shed { ..shed, timer }))
+    + Heater.all.map(heater => ("heater", Shed { ..shed, heater }))
+    + HotTank.all.map(hot_tank => ("hot tank", Shed { ..shed, hot_tank }))
+    + ColdTank.all.map(cold_tank => ("cold tank", Shed { ..shed, cold_tank }))
+    + Sink.all.map(sink => ("sink", Shed { ..shed, sink }))
+}
+
+test "once she has taken every tip, the page names any part that could still do better" {
+  set_time_limit(120s)
+  tab = open_tab("/")
+  for step in ["Washing-up sink: {each(Sink.all).label}", "The field"] { tab.click(step) }
+  tab.type("Water pipe", each("6", "20"))
+  tab.click("People on each pitch: {each(1, 3)}")
+  wait(1s)
+  while tab.count(css(".tip")) > 0 {
+    tab.click(css(".tip:first-child"))
+    wait(1s)
+  }
+
+  saved = tab.stored(:local, "shower-block") else panic("nothing was saved")
+  Choices { shed, field, .. } = json.decode<Choices>(saved)
+  hers = try_out(Plan(shed, field))
+  for (part, other) in neighbours(shed) {
+    verdict = try_out(Plan(other, field))
+    is_cheaper = total_price(Plan(other, field)) < total_price(Plan(shed, field))
+    if verdict.happy > hers.happy or (verdict.is_perfect() and is_cheaper) {
+      expect tab.has_text(css(".tips"), "the {part} aside")
+    }
+  }
 }
