@@ -46,8 +46,10 @@ pub view Suggestions() {
         <p class="muted">
           if tips.are_stale {
             "Trying each change…"
+          } else if design.verdict.is_perfect() {
+            "Leaving the sink aside, no one change saves money and still pleases everyone."
           } else {
-            "No one change to the shed does any better."
+            "Leaving the sink aside, no one change gives more good showers."
           }
         </p>
       }

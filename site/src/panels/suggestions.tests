@@ -67,6 +67,9 @@ test "the search builds a shed that pleases everyone" {
   wait(1s)
   expect tab.texts(css(".verdict h2")) == ["All 20 campers get a good shower"]
   expect tab.has_text(css(".toast"), "This is the cheapest shed to buy that pleases everyone")
+  wait(1s)
+  expect tab.texts(css(".tips"))
+    == ["Leaving the sink aside, no one change saves money and still pleases everyone."]
 }
 
 test "the search owns up when the best that it finds doesn't please everyone" {
@@ -94,7 +97,7 @@ test "the search says so when no heater fits" {
 
   wait(1s)
   expect tab.has_text(css(".toast"), "No heater fits this cable")
-  expect tab.is_visible("No one change to the shed does any better.")
+  expect tab.is_visible("Leaving the sink aside, no one change gives more good showers.")
 }
 
 // The tips leave the sink alone. Here its tap takes the pressure from two of the showers.
