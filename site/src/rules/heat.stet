@@ -93,18 +93,7 @@ pub fn HotWater.run(edit self, millilitres: Int) -> Int? {
       <= millilitres * 2093
   }
 
-  // It falls short of 40 only if the top of the tank does, or with no tank, if the heater is flat
-  // out.
-  claim @delivered - old @delivered == min(
-    millilitres * (400 - @mains) * 4186 / 10_000,
-    if (old @layers).last() is some(top) { top * millilitres / @layer_size } else { @heat_a_tick },
-  )
-
-  // A tank's heater is flat out until all of the tank is back at 60 degrees.
-  claim if not @layers.is_empty() {
-    @delivered + @stored() > old @delivered + (old self).stored() + @heat_a_tick - layer_count
-      or every layer in @layers { layer == @layer_size * (600 - @mains) * 4186 / 10_000 }
-  }
+  claim has_done_its_best(self, old self, millilitres)
 
   wanted = joules(millilitres, blended_temperature - @mains)
   var given = 0
@@ -119,6 +108,28 @@ pub fn HotWater.run(edit self, millilitres: Int) -> Int? {
 
   @delivered += given
   if millilitres > 0 { @mains + rise(millilitres, given) } else { none }
+}
+
+pub spec fn has_done_its_best(now: HotWater, was: HotWater, millilitres: Int) -> Bool {
+  // It falls short of 40 only if the top of the tank does, or with no tank, if the heater is flat
+  // out.
+  gave_all_it_could = now.delivered - was.delivered == min(
+    millilitres * (400 - now.mains) * 4186 / 10_000,
+    if was.layers.last() is some(top) {
+      top * millilitres / now.layer_size
+    } else {
+      now.heat_a_tick
+    },
+  )
+
+  // A tank's heater is flat out until all of the tank is back at 60 degrees.
+  was_flat_out =
+    now.delivered + now.stored() > was.delivered + was.stored() + now.heat_a_tick - layer_count
+  is_hot_through = every layer in now.layers {
+    layer == now.layer_size * (600 - now.mains) * 4186 / 10_000
+  }
+
+  gave_all_it_could and (now.layers.is_empty() or was_flat_out or is_hot_through)
 }
 
 // The fraction of a layer that leaves the tank. While the top is hot, that's just enough to carry

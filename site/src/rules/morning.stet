@@ -5,7 +5,7 @@ import ./campers {
 import ./choices { pitches }
 import ./clock { last_tick, per_tick }
 import ./equipment { tap_flow }
-import ./heat { HotWater, fitted_heat, overnight_heat }
+import ./heat { HotWater, fitted_heat, has_done_its_best, overnight_heat }
 import ./plan { Plan }
 import ./pressure
 import ./queues { are_in_turn, are_placed, is_bowl_used, is_cubicle_used, let_in, move_on }
@@ -62,6 +62,7 @@ pub type Morning {
 
 pub fn Morning.new(plan: Plan) -> Morning {
   claim identical(result.plan, plan) and result.tick == 0
+  claim result.hot_water.stored() == overnight_heat(plan)
 
   Morning {
     plan,
@@ -142,6 +143,13 @@ pub fn Morning.advance(edit self) {
   } else {
     @hot_water.delivered == old @hot_water.delivered
   }
+
+  // No heat is held back from the taps, and the tank is reheated even while they're all shut.
+  claim has_done_its_best(
+    @hot_water,
+    old @hot_water,
+    blended_between(@campers, old @campers, @plan),
+  )
 
   // Just those who are under a shower feel it, at the temperature and pressure that are shown.
   claim every at, before in old @campers {
