@@ -8,7 +8,9 @@ import ./equipment { tap_flow }
 import ./heat { HotWater, fitted_heat, has_done_its_best, overnight_heat }
 import ./plan { Plan }
 import ./pressure
-import ./queues { are_in_turn, are_placed, is_bowl_used, is_cubicle_used, let_in, move_on }
+import ./queues {
+  are_in_turn, are_placed, is_bowl_used, is_cubicle_used, let_in, move_on, take_the_sink_in_turn,
+}
 import ./water { Water }
 
 pub type Morning {
@@ -128,6 +130,8 @@ pub fn Morning.advance(edit self) {
   claim every at, before in old @campers {
     if before.is_served() { @campers[at].is_served() }
   }
+
+  claim take_the_sink_in_turn(@campers, old @campers, @tick)
 
   // Every open shower and tap gives some water in every tick, and nobody else gets any.
   claim every at, before in old @campers {

@@ -41,15 +41,32 @@ pub spec fn are_in_turn(campers: [Camper], tick: Int, plan: Plan) -> Bool {
   }
 }
 
-// Nobody has left the queue for the sink ahead of someone who joined it earlier.
+// The only way to a bowl is by its queue, and nobody has left that ahead of someone who joined it
+// earlier.
 spec fn keeps_the_sinks_order(now: [Camper], before: [Camper]) -> Bool {
   now.size == before.size and every at, was in before {
     if now[at].stage == :queueing_for_sink {
       now[at] == was
-    } else {
-      was.stage != :queueing_for_sink or every other in now {
+    } else if was.stage == :queueing_for_sink {
+      now[at].stage == :washing_up and every other in now {
         other.stage != :queueing_for_sink or was.since <= other.since
       }
+    } else {
+      now[at].stage != :washing_up or was.stage == :washing_up
+    }
+  }
+}
+
+// Over a whole tick, each keeps the time at which they joined the queue for the sink, and nobody
+// reaches a bowl ahead of someone who joined it earlier.
+pub spec fn take_the_sink_in_turn(now: [Camper], before: [Camper], tick: Int) -> Bool {
+  now.size == before.size and every at, was in before {
+    joined = if was.stage == :queueing_for_sink { was.since } else { tick }
+    match now[at].stage {
+      :queueing_for_sink => now[at].since == joined
+      :washing_up => was.stage == :washing_up
+        or every other in now { other.stage != :queueing_for_sink or joined <= other.since }
+      else => was.stage != :queueing_for_sink
     }
   }
 }
@@ -65,6 +82,15 @@ pub fn move_on(edit campers: List<Camper>, tick: Int, plan: Plan) {
     and keep_their_showers(campers, old campers)
   claim are_carried_over(campers, old campers)
   claim are_placed(campers, plan) and are_in_turn(campers, tick, plan)
+  claim every at, was in old campers {
+    now = campers[at]
+    if was.stage == :queueing_for_sink {
+      now == was
+    } else {
+      (now.stage != :queueing_for_sink or now.since == tick)
+        and (now.stage != :washing_up or was.stage == :washing_up)
+    }
+  }
 
   for edit camper in campers {
     if camper.stage == :queueing { camper.waited += 1 }
