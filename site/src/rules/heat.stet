@@ -1,6 +1,8 @@
 // The hot water. Heat is in joules above the temperature of the mains, and temperatures are in
 // tenths of a degree.
-import ./clock { tick_seconds }
+import ./choices { Cubicles }
+import ./clock { per_tick, tick_seconds }
+import ./equipment { Head, HotTank, Sink, tap_flow }
 import ./plan { Plan }
 
 part proofs/heat
@@ -10,6 +12,12 @@ pub const blended_temperature = 400
 pub const thermostat = 600
 
 const layer_count = 10
+
+// `draw_off` moves at most one layer a tick, so every tank's layer has to feed every outlet at
+// once.
+pub proof fn a_layer_lasts_a_tick(tank: HotTank, cubicles: Cubicles, head: Head, sink: Sink) {
+  claim per_tick(cubicles * head.flow + sink.bowls * tap_flow) <= tank.litres * 1000 / layer_count
+}
 
 pub fn joules(millilitres: Int, rise: Int) -> Int { millilitres * rise * 4186 / 10_000 }
 
