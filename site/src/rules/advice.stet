@@ -65,6 +65,15 @@ pub fn weigh(change: Change, shed: Shed, field: Field, so_far: Outcome) -> Tip? 
       and tip.extra_price == total_price(Plan(taken, field)) - total_price(Plan(shed, field))
   }
 
+  // A change that fits isn't passed over if it pleases more campers, or all of them for less.
+  claim if result is none
+      and taken != shed
+      and not overloads(taken.heater, taken.cold_tank, field) {
+    try_out(Plan(taken, field)).happy <= so_far.happy
+      and (not try_out(Plan(taken, field)).is_perfect()
+        or total_price(Plan(taken, field)) >= total_price(Plan(shed, field)))
+  }
+
   asked = change.applied_to(shed)
   changed = Plan(asked, field)
   if changed.heater is none or asked == shed { return none }

@@ -62,6 +62,8 @@ pub data Outcome {
 
 pub fn outcome(end: Morning) -> Outcome {
   claim result.headcount == end.headcount()
+  claim result.happy
+    == end.campers.count(camper => complaints(camper, end.plan.shed.timer).is_empty())
 
   // The first lukewarm shower is somebody's, and nobody had one earlier.
   claim if result.first_lukewarm is some(first) {
