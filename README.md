@@ -11,6 +11,22 @@ It's written in Stet, whose pages are experimental. It has only been tried in Ch
     stet prove          # proves the claims
     stet release        # writes the site to site/dist
 
+## Questions for the owner
+
+The brief doesn't settle these, so they're left as they were built.
+
+- **Should a pump that overloads the cable be ruled out, as a heater is?** Today it stays on the
+  equipment list. The page warns of it, but the download only says that a 32 A cable "carries 32.6 A".
+- **Should rates take fractions of a penny?** Today 24.5p is refused, with just "This isn't valid."
+- **Should the morning run on past ten?** Today "Longest wait" stops counting then, so it's too low
+  while anyone is still queueing, and nothing says so.
+- **Should the evening be simulated?** Today it's a share of the morning, so near 200% the cost can
+  include more heat than a small heater could make in a day. An LPG heater's own 80 or 120 W counts
+  against the cable, but isn't in the cost.
+- **Should Undo outlast a reload?** Today "Start again" and then a reload loses the design.
+- **Should the keyboard reach the names in the drawing?** Today only hovering says who a figure is,
+  and which pitch they're from.
+
 ## Using it
 
 1. Under **The field**, give your pipe, your cable, the hookups and who's staying.
@@ -58,12 +74,15 @@ are the brief's.
   60 °C. (heat.stet, morning.stet)
 - **The first lukewarm shower is the first that ran under 37 °C,** and the camper who's named was in
   it. If none is given, there was none. (morning.stet, outcome.stet)
+- **A shower that's counted as good** was over by ten, and never under 37 °C or half a bar. Timing the
+  wait for it is only tested. (outcome.stet, morning.stet)
 - **Both queues are first come, first served.** No two share a cubicle or a bowl, and nobody queues
   while one stands empty. (queues.stet, morning.stet)
 
 The proofs stop at the edge of rules/. They take the watts, litres and prices in equipment.stet and
-choices.stet as given. They don't rule out a panic: that one step never draws more than a layer of
-the hot tank is checked at run time, and tested with every outlet open on the smallest tank.
+choices.stet as given. They don't rule out a panic. That one step never draws more than a layer of
+the hot tank is checked at run time, though a layer of every tank is proved to hold what all the
+outlets are rated to draw.
 
 The rest is only tested, mostly against answers that were worked out by hand.
 
@@ -71,7 +90,8 @@ The rest is only tested, mostly against answers that were worked out by hand.
   stages and waits are also compared with a plain model of the queues, on generated sheds and fields.
 - How much water each outlet gets, its pressure, and how fast the cold tank refills.
 - How the cold climbs through the hot tank, and so just when its top cools.
-- The rest of the verdict, and the power that the pump and the lights use in a day.
+- The rest of the verdict, the power that the pump and the lights use in a day, the day's total cost,
+  and the warning that it's low when showers are missed, lukewarm or weak.
 - That the suggestions are the best ones, that the search's shed is the cheapest, and that a shed
   which they try out gets the same verdict as it does on the page.
 - That the page shows the right figures, charts and drawing, and saving, Undo and links. The page
@@ -87,6 +107,7 @@ The printout and the dark colours were only checked by eye.
 - Storage is the optional cold tank. The hot tank is always full, so it loses heat but not water.
 - If a change leaves too little power for the chosen heater, the shed has none, and the page says
   why. The heater comes back if the power does. It's never swapped for another unasked.
+- The suggestions and the search never change the sink, since doing without would always look good.
 - A day's cost is the simulated morning, plus a share for the evening that you can set, the tank's
   leaked heat and the lights.
 
