@@ -106,3 +106,26 @@ test "clicking about at random breaks nothing" {
   tab.set_frame_rate(4)
   tab.run_random_steps(120)
 }
+
+// Five 6 amp hookups leave 460 W of a 32 amp cable. The lights take 150, the pump would take 450,
+// and the heater takes 80.
+test "a pump that overloads the cable goes with its tank, and both come back with the power" {
+  tab = open_tab("/")
+  for choice in ["Heater: LPG instant", "Cold tank: 250 L", "The field", "Power cable: 32 A"] {
+    tab.click(choice)
+  }
+
+  expect tab.texts(css(".load")) == ["32 A cable, carrying 31.0 A with everything on"]
+  expect tab.texts(css(".verdict h2")) == ["9 of 20 campers get a good shower"]
+  expect tab.texts(css(".verdict dd"))[3..] == ["£2,520", "£10.56 a day"]
+  expect tab.count(css(".cold-tank, .lane-cold_tank")) == 0
+  expect tab.count(css(".heater-gas_instant")) == 1
+  for words in ["Booster pump", "Pump", "roof"] { expect not tab.has_text(css(".sheet"), words) }
+
+  tab.reload()
+  for choice in ["The field", "Power cable: 40 A", "The shed"] { tab.click(choice) }
+  expect tab.is_checked("Cold tank: 250 L") and tab.is_checked("Heater: LPG instant")
+  expect tab.texts(css(".verdict dd"))[3..] == ["£2,970", "£11.27 a day"]
+  expect tab.count(css(".cold-tank")) == 1 and tab.count(css("dl .lane-cold_tank")) == 1
+  for words in ["Booster pump", "Pump", "roof"] { expect tab.has_text(css(".sheet"), words) }
+}
