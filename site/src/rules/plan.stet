@@ -19,6 +19,7 @@ pub type Plan {
   pub readonly hot_tank: HotTank?,
 }
   claim if @heater is some(fitted) { not overloads(fitted, @shed.cold_tank, @field) }
+  claim if @shed.has_pump() { not pump_overloads(@field) }
   // There's a hot tank just when there's a heater that needs one.
   claim (@hot_tank is not none) == (@heater is some(fitted) and not fitted.is_instant())
 
@@ -27,6 +28,10 @@ pub spec fn overloads(heater: Heater, cold_tank: ColdTank, field: Field) -> Bool
   pump = if cold_tank == :no_tank { 0 } else { pump_load }
   field.hookups * field.hookup.amps * 230 + lights_load + pump + heater.load
     > field.cable.amps * 230
+}
+
+pub spec fn pump_overloads(field: Field) -> Bool {
+  field.hookups * field.hookup.amps * 230 + lights_load + pump_load > field.cable.amps * 230
 }
 
 pub fn Plan.new(asked: Shed, field: Field) -> Plan {
@@ -68,7 +73,9 @@ pub fn Plan.budget(self) -> Budget { budget(@shed, @field) }
 
 // The watts on the cable with everything on.
 pub fn Plan.load(self) -> Int {
-  claim @heater is none or result <= @field.cable.amps * 230
+  // If that's too much, it's nothing but the hookups and the lights.
+  claim result <= @field.cable.amps * 230
+    or result == @field.hookups * @field.hookup.amps * 230 + lights_load
 
   shares = @budget()
   shares.hookups + shares.lights_and_pump + (@heater?.load else 0)

@@ -1,4 +1,5 @@
-import ./choices { Field, Shed }
+import ./choices { Cable, Field, Hookup, Shed }
+import ./equipment { ColdTank }
 
 fn lines(shed: Shed) -> List<Text> {
   equipment_list(Plan(shed, Field {})).map(item => "{item.quantity} {item.name} {item.price()}")
@@ -46,3 +47,24 @@ test "a heater is on the list just when the cable can carry it" (shed: Shed, fie
     expect is_listed == (heater == shed.heater and built.budget().allows(heater))
   }
 }
+
+// This goes by what the plumber reads, so it covers any item that says "takes 450 W".
+fn listed_watts(plan: Plan) -> Int {
+  equipment_list(plan).sum(item => {
+    rating = item.detail.cut_text("takes ").1 else return 0
+    item.quantity * (rating.replace(",", "").cut(' ').0.to_int() else panic("it has no watts"))
+  })
+}
+
+test "on every supply, what's listed fits in what the hookups and the lights leave" {
+  (cable, hookups, hookup) = (each(Cable.all), each(0..=5), each(Hookup.all))
+  left = max((cable.amps - hookups * hookup.amps) * 230 - 150, 0)
+  for heater in Heater.all {
+    for cold_tank in ColdTank.all {
+      plan = Plan(Shed { heater, cold_tank }, Field { cable, hookups, hookup })
+      expect listed_watts(plan) <= left
+    }
+  }
+}
+
+expect listed_watts(Plan(Shed { cold_tank: :small }, Field {})) == 3450
