@@ -15,8 +15,6 @@ It's written in Stet, whose pages are experimental. It has only been tried in Ch
 
 The brief doesn't settle these, so they're left as they were built.
 
-- **Should a pump that overloads the cable be ruled out, as a heater is?** Today it stays on the
-  equipment list. The page warns of it, but the download only says that a 32 A cable "carries 32.6 A".
 - **Should rates take fractions of a penny?** Today 24.5p is refused, with just "This isn't valid."
 - **Should the morning run on past ten?** Today "Longest wait" stops counting then, so it's too low
   while anyone is still queueing, and nothing says so.
@@ -67,6 +65,11 @@ are the brief's.
   - No suggestion, and no shed that the search finds, has a heater that's ruled out. A suggestion
     changes one part, and carries the verdict and the extra price of the shed that it leads to.
     (advice.stet, search.stet)
+- **A pump that would overload the cable is ruled out with its cold tank, and no other is.** It's
+  judged with the hookups and the lights, and the heater is then judged beside whatever stays. So the
+  cable is only ever overloaded by the hookups and the lights alone. (plan.stet)
+  - No suggestion is for a cold tank that's ruled out, and no shed that the search finds has one.
+    (advice.stet, search.stet)
 - **The taps get no more heat than the tank began with, plus what the fitted heater could give.** A
   shower is always between the mains and 40 °C, and as warm as its share of that heat makes it. It
   gets less than the heat for 40 °C only if the top of the tank is cooler than that, or an instant
@@ -107,6 +110,8 @@ The printout and the dark colours were only checked by eye.
 - Storage is the optional cold tank. The hot tank is always full, so it loses heat but not water.
 - If a change leaves too little power for the chosen heater, the shed has none, and the page says
   why. The heater comes back if the power does. It's never swapped for another unasked.
+- A cold tank that's ruled out is remembered in the same way. The suggestions are then for the shed
+  without it, and taking one doesn't forget it. Picking "None" does, and so does the search.
 - The suggestions and the search never change the sink, since doing without would always look good.
 - A day's cost is the simulated morning, plus a share for the evening that you can set, the tank's
   leaked heat and the lights.

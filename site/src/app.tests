@@ -53,7 +53,9 @@ test "a heater goes when the hookups grow, and comes back when they shrink" {
   expect tab.texts(css(".cable-meter small"))
     == ["The 63 A cable is 17.7 A over, even with no heater."]
   tab.click("The shed")
-  expect tab.count(css(".ruled-out")) == 8 and not tab.is_checked("Heater: 3 kW immersion")
+  expect tab.count(css(".heaters .ruled-out")) == 8 and not tab.is_checked("Heater: 3 kW immersion")
+  expect tab.texts(css(".ruled-out span"))[8..] == ["100 L", "250 L", "500 L"]
+  expect tab.is_visible("Its pump would overload the cable") and tab.is_checked("Cold tank: None")
 
   tab.click("The field")
   tab.click("Pitches with a hookup: 3")
@@ -120,12 +122,14 @@ test "a pump that overloads the cable goes with its tank, and both come back wit
   expect tab.texts(css(".verdict dd"))[3..] == ["£2,520", "£10.56 a day"]
   expect tab.count(css(".cold-tank, .lane-cold_tank")) == 0
   expect tab.count(css(".heater-gas_instant")) == 1
-  for words in ["Booster pump", "Pump", "roof"] { expect not tab.has_text(css(".sheet"), words) }
+  for words in ["Booster pump", "Pump", "roof bear"] {
+    expect not tab.has_text(css(".sheet"), words)
+  }
 
   tab.reload()
   for choice in ["The field", "Power cable: 40 A", "The shed"] { tab.click(choice) }
   expect tab.is_checked("Cold tank: 250 L") and tab.is_checked("Heater: LPG instant")
   expect tab.texts(css(".verdict dd"))[3..] == ["£2,970", "£11.27 a day"]
   expect tab.count(css(".cold-tank")) == 1 and tab.count(css("dl .lane-cold_tank")) == 1
-  for words in ["Booster pump", "Pump", "roof"] { expect tab.has_text(css(".sheet"), words) }
+  for words in ["Booster pump", "Pump", "roof bear"] { expect tab.has_text(css(".sheet"), words) }
 }

@@ -27,9 +27,9 @@ pub view Assumptions() {
     </dd>
     <dt>"Power"</dt>
     <dd>
-      "Every hookup is counted at its full rating, at 230 volts, along with 150 W of lights and fan and "
-      "any pump. A heater that doesn't fit in what's left is ruled out. This is no substitute for an "
-      "electrician."
+      "Every hookup is counted at its full rating, at 230 volts, along with 150 W of lights and fan. "
+      "If the pump doesn't fit in what's left, it's ruled out, and its cold tank with it. So is a heater "
+      "that doesn't fit beside all those that stay. This is no substitute for an electrician."
     </dd>
     <dt>"Money"</dt>
     <dd>

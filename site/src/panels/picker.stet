@@ -1,6 +1,7 @@
 // A row of radio buttons, drawn as tiles.
 
-pub data Option<T> { value: T, label: Text, hint: Text = "" }
+// One that's ruled out isn't shown as chosen, even if it is.
+pub data Option<T> { value: T, label: Text, hint: Text = "", is_ruled_out: Bool = false }
 
 pub view Picker<T: Equal + Owned + Copy>(
   name: HtmlName,
@@ -17,12 +18,13 @@ pub view Picker<T: Equal + Owned + Copy>(
     </legend>
     <div class="tiles">
       for at, option in options key at {
-        <label class="tile">
+        <label class="tile" class.ruled-out={option.is_ruled_out}>
           <input
             type="radio"
             name={name}
             aria-label="{title}: {option.label}"
-            checked={option.value == chosen}
+            disabled={option.is_ruled_out}
+            checked={option.value == chosen and not option.is_ruled_out}
             on.change={on.pick(option.value)}
           />
           <span>{option.label}</span>

@@ -2,12 +2,14 @@
 import ../design
 import ../rules/choices { Cubicles, Shed, cubicle_counts }
 import ../rules/equipment { ColdTank, Head, HotTank, Sink, Timer }
+import ../rules/plan { allows_tank }
 import ./heaters { Heaters }
 import ./picker { Option, Picker }
 
 pub view ShedForm() {
   shed = design.shed
   has_hot_tank = not shed.heater.is_instant()
+  does_pump_fit = ColdTank.all.all(tank => allows_tank(tank, design.field))
 
   <Picker
     name="cubicles"
@@ -47,10 +49,17 @@ pub view ShedForm() {
   <Picker
     name="cold-tank"
     title="Cold tank"
-    note="With a pump, to help a thin pipe"
+    note={
+      if does_pump_fit {
+        "With a pump, to help a thin pipe"
+      } else {
+        "Its pump would overload the cable"
+      }
+    }
     options={ColdTank.all.map(value => Option {
       value,
       label: if value == :no_tank { "None" } else { "{value.litres} L" },
+      is_ruled_out: not allows_tank(value, design.field),
     })}
     chosen={shed.cold_tank}
     on.pick={design.set_shed(Shed { ..design.shed, cold_tank: value })}

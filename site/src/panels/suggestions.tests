@@ -149,3 +149,17 @@ test "once she has taken every tip, the page names any part that could still do 
     }
   }
 }
+
+// A 6 litre pipe is just where a cold tank would help most.
+test "with her cold tank ruled out, there are tips for the rest, and taking one doesn't forget it" {
+  shed = `"shed":{"heater":"gas_instant","cold_tank":"medium"}`
+  tab = open_tab("/?design=\{{shed}," + `"field":{"cable":"amps_32","pipe_flow":6}}`)
+  wait(1s)
+  expect not tab.has_text(css(".tips"), "cold tank")
+  promised = tab.texts(css(".tip small"))[0].cut(' ').0
+  tab.click(css(".tip:first-child"))
+  expect tab.texts(css(".verdict h2"))[0].starts_with("{promised} of 20")
+
+  for choice in ["The field", "Power cable: 40 A", "The shed"] { tab.click(choice) }
+  expect tab.is_checked("Cold tank: 250 L")
+}

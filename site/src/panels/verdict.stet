@@ -1,9 +1,8 @@
 // How the whole morning goes, in a sentence and five figures.
 import ../design
-import ../rules/choices { Shed }
 import ../rules/clock { time_of_day }
+import ../rules/equipment { pump_load }
 import ../rules/outcome { Complaint, Outcome }
-import ../rules/plan { Plan }
 import ../rules/running_cost { total_pence }
 import ../rules/shopping { total_price }
 import ../words { amps, bar, headline, minutes, pounds, pounds_and_pence }
@@ -26,7 +25,8 @@ pub view Verdict() {
       }
     </header>
     <Figures verdict={verdict}/>
-    <RuledOut/>
+    <TankRuledOut/>
+    <HeaterRuledOut/>
   </div>
 }
 
@@ -54,7 +54,23 @@ view Figure(label: Str, children: view(), is_bad: Bool = false) {
   <div><dt>{label}</dt><dd class.is-bad={is_bad}>children()</dd></div>
 }
 
-view RuledOut() {
+view TankRuledOut() {
+  wanted = design.shed.cold_tank
+
+  if design.built.shed.cold_tank == wanted { return }
+
+  spare = design.built.budget().spare()
+
+  <p class="alert danger" role="alert">
+    if spare < 0 {
+      "The {wanted.litres} L cold tank is ruled out, since the cable is {amps(-spare)} over without its pump."
+    } else {
+      "The {wanted.litres} L cold tank is ruled out. Its pump needs {amps(pump_load)}, and the hookups and lights leave {amps(spare)}."
+    }
+  </p>
+}
+
+view HeaterRuledOut() {
   if design.built.heater is not none { return }
 
   wanted = design.shed.heater
@@ -62,17 +78,9 @@ view RuledOut() {
 
   <p class="alert danger" role="alert">
     if spare < 0 {
-      "Every heater is ruled out, since the cable is {amps(-spare)} over without one. It needs {cures()}."
+      "Every heater is ruled out, since the cable is {amps(-spare)} over without one. It needs fewer or smaller hookups, or a bigger cable."
     } else {
       "The {wanted.label} is ruled out. It needs {amps(wanted.load)}, and the cable has {amps(spare)} left. The showers run cold until you pick another heater or free some power."
     }
   </p>
-}
-
-fn cures() -> Str {
-  if Plan(Shed { ..design.shed, cold_tank: :no_tank }, design.field).is_overloaded() {
-    "fewer or smaller hookups, or a bigger cable"
-  } else {
-    "fewer or smaller hookups, a bigger cable, or no cold tank and pump"
-  }
 }

@@ -72,26 +72,37 @@ test "a long wait is marked as bad, even if everyone is served in the end" {
 }
 
 // Five 6 amp hookups leave 460 W of a 32 amp cable. The lights take 150, and the pump 450.
-test "when it's the pump that overloads the cable, she's told that she could do without it" {
+test "when it's the pump that overloads the cable, she's told so, and can do without it" {
   shed = `"shed":{"heater":"gas_boiler","cold_tank":"small"}`
   tab = open_tab("/?design=\{{shed}," + `"field":{"cable":"amps_32"}}`)
   expect tab.texts(css(".verdict .alert")) == [
-    "Every heater is ruled out, since the cable is 0.6 A over without one. It needs fewer or smaller hookups, a bigger cable, or no cold tank and pump.",
+    "The 100 L cold tank is ruled out. Its pump needs 2.0 A, and the hookups and lights leave 1.3 A.",
   ]
+  expect tab.is_checked("Heater: LPG boiler") and not tab.is_checked("Cold tank: 100 L")
   tab.click("Cold tank: None")
-  expect tab.is_checked("Heater: LPG boiler")
+  expect tab.is_checked("Heater: LPG boiler") and tab.count(css(".verdict .alert")) == 0
 }
 
-test "an overloaded cable is blamed on the pump just when a heater would fit without it" {
-  (cable, hookups, hookup) = (each(Cable.all), each(0..=5), each(Hookup.all))
+test "when the hookups leave no room for the pump or the heater, she's told of both" {
+  tab = open_tab(`/?design={"shed":{"cold_tank":"medium"},"field":{"hookup":"amps_16"}}`)
+  expect tab.texts(css(".verdict .alert")) == [
+    "The 250 L cold tank is ruled out, since the cable is 17.7 A over without its pump.",
+    "Every heater is ruled out, since the cable is 17.7 A over without one. It needs fewer or smaller hookups, or a bigger cable.",
+  ]
+}
 
-  // Three spare amps carry the lights and the pump.
-  if cable.amps - hookups * hookup.amps >= 3 { return }
+// One spare amp carries the lights and the LPG instant, to the watt. Three carry the pump as well.
+test "on every tight supply, the pump is blamed just when it doesn't fit, and never costs a heater" {
+  (cable, hookups, hookup) = (each(Cable.all), each(0..=5), each(Hookup.all))
+  spare_amps = cable.amps - hookups * hookup.amps
+  if spare_amps > 4 { return }
 
   field = "\"cable\":\"{cable.name}\",\"hookups\":{hookups},\"hookup\":\"{hookup.name}\""
-  tab = open_tab(`/?design={"shed":{"cold_tank":"small"},"field":{"party":1,` + field + "}}")
-  expect tab.count(css(".ruled-out")) == 8
-  is_blamed = tab.has_text(css(".verdict .alert"), "pump")
-  tab.click("Cold tank: None")
-  expect is_blamed == (tab.count(css(".ruled-out")) < 8)
+  shed = `"shed":{"heater":"gas_instant","cold_tank":"small"}`
+  tab = open_tab("/?design=\{{shed}," + `"field":{"party":1,` + field + "}}")
+  expect tab.is_checked("Heater: LPG instant") == (spare_amps >= 1)
+  expect tab.texts(css(".verdict .alert")).any(said => said.contains("pump")) == (spare_amps < 3)
+  for litres in [100, 250, 500] {
+    expect tab.is_disabled("Cold tank: {litres} L") == (spare_amps < 3)
+  }
 }

@@ -2,7 +2,7 @@
 import ./choices { Cubicles, Field, Shed, cubicle_counts }
 import ./equipment { ColdTank, Head, Heater, HotTank, Timer }
 import ./outcome { Outcome, try_out }
-import ./plan { Plan, overloads }
+import ./plan { Plan, allows_tank, loses_its_heater, pump_overloads }
 import ./shopping { total_price }
 
 pub type Change =
@@ -55,9 +55,11 @@ pub fn Tip.rank(self) -> (Int, Int, Int) { (-@verdict.happy, @verdict.grumbling(
 pub fn weigh(change: Change, shed: Shed, field: Field, so_far: Outcome) -> Tip? {
   // Taking a tip never leaves her with a heater that's ruled out.
   spec taken = change.applied_to(shed)
-  claim if result is some(tip) {
-    tip.change == change and not overloads(taken.heater, taken.cold_tank, field)
-  }
+  claim if result is some(tip) { tip.change == change and not loses_its_heater(taken, field) }
+
+  // No tip is for a cold tank that's ruled out. One that she chose stays remembered, and unbuilt.
+  spec is_tank_ruled_out = change is :cold_tank(tank) and tank != :no_tank and pump_overloads(field)
+  claim if is_tank_ruled_out { result is none }
 
   // What a tip promises is what she gets by taking it.
   claim if result is some(tip) {
@@ -68,12 +70,14 @@ pub fn weigh(change: Change, shed: Shed, field: Field, so_far: Outcome) -> Tip? 
   // A change that fits isn't passed over if it pleases more campers, or all of them for less.
   claim if result is none
       and taken != shed
-      and not overloads(taken.heater, taken.cold_tank, field) {
+      and not is_tank_ruled_out
+      and not loses_its_heater(taken, field) {
     try_out(Plan(taken, field)).happy <= so_far.happy
       and (not try_out(Plan(taken, field)).is_perfect()
         or total_price(Plan(taken, field)) >= total_price(Plan(shed, field)))
   }
 
+  if change is :cold_tank(tank) and not allows_tank(tank, field) { return none }
   asked = change.applied_to(shed)
   changed = Plan(asked, field)
   if changed.heater is none or asked == shed { return none }

@@ -28,6 +28,12 @@ test "nor is a pump that would leave no room for the heater" {
   expect tip(:cold_tank(:large), shed, Field {}) is none
 }
 
+test "nor is a cold tank whose pump overloads the cable" {
+  (shed, thin) = (Shed { heater: :gas_instant }, Field { pipe_flow: 6 })
+  expect tip(:cold_tank(:large), shed, Field { ..thin, cable: :amps_40 }) is not none
+  expect tip(:cold_tank(:large), shed, Field { ..thin, cable: :amps_32 }) is none
+}
+
 test "a change that pleases everyone just as before, at the same price, isn't a tip" {
   expect tip(:timer(:five), Shed { timer: :seven }, few) is none
   expect tip(:timer(:untimed), Shed { timer: :seven }, few)?.extra_price == -190

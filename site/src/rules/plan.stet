@@ -1,11 +1,11 @@
 // What gets built from the farmer's choices. The morning, the drawing and the equipment list all
-// take a Plan, and a Plan can't hold a heater that would overload the cable.
+// take a Plan, and a Plan can't hold a heater or a pump that would overload the cable.
 import ./choices { Cubicles, Field, Shed }
 import ./equipment { ColdTank, Head, Heater, HotTank, Sink, Timer, lights_load, pump_load }
 
 pub const volts = 230
 
-// The parts of a shed that are always built as she chose them.
+// These are built as she chose them, but for a cold tank whose pump is ruled out.
 pub data Fittings { cubicles: Cubicles, head: Head, timer: Timer, cold_tank: ColdTank, sink: Sink }
 
 pub fn Fittings.has_pump(self) -> Bool { @cold_tank != :no_tank }
@@ -34,19 +34,26 @@ pub spec fn pump_overloads(field: Field) -> Bool {
   field.hookups * field.hookup.amps * 230 + lights_load + pump_load > field.cable.amps * 230
 }
 
+// The pump is judged first, and the heater beside it only if it stays.
+pub spec fn loses_its_heater(asked: Shed, field: Field) -> Bool {
+  overloads(asked.heater, if pump_overloads(field) { :no_tank } else { asked.cold_tank }, field)
+}
+
 pub fn Plan.new(asked: Shed, field: Field) -> Plan {
-  claim (result.heater is none) == overloads(asked.heater, asked.cold_tank, field)
+  claim result.shed.cold_tank == (if pump_overloads(field) { :no_tank } else { asked.cold_tank })
+  claim (result.heater is none) == loses_its_heater(asked, field)
   claim result.heater is none or result.heater == asked.heater
   claim result.hot_tank is none or result.hot_tank == asked.hot_tank
 
   // All the rest is as she asked.
   claim result.field == field and result.shed.cubicles == asked.cubicles
   claim result.shed.head == asked.head and result.shed.timer == asked.timer
-  claim result.shed.cold_tank == asked.cold_tank and result.shed.sink == asked.sink
+  claim result.shed.sink == asked.sink
 
-  Shed { cubicles, head, timer, heater, hot_tank, cold_tank, sink } = asked
+  Shed { cubicles, head, timer, heater, hot_tank, cold_tank: wanted, sink } = asked
+  cold_tank: ColdTank = if allows_tank(wanted, field) { wanted } else { :no_tank }
   shed = Fittings { cubicles, head, timer, cold_tank, sink }
-  if not budget(shed, field).allows(heater) {
+  if not budget(cold_tank, field).allows(heater) {
     return Plan { shed, field, heater: none, hot_tank: none }
   }
 
@@ -56,12 +63,18 @@ pub fn Plan.new(asked: Shed, field: Field) -> Plan {
 // How the cable is shared out before any heater is added, in watts.
 pub data Budget { cable: Int, hookups: Int, lights_and_pump: Int }
 
-fn budget(shed: Fittings, field: Field) -> Budget {
+fn budget(cold_tank: ColdTank, field: Field) -> Budget {
   Budget {
     cable: field.cable.amps * volts,
     hookups: field.hookups * field.hookup.amps * volts,
-    lights_and_pump: lights_load + (if shed.has_pump() { pump_load } else { 0 }),
+    lights_and_pump: lights_load + (if cold_tank == :no_tank { 0 } else { pump_load }),
   }
+}
+
+pub fn allows_tank(tank: ColdTank, field: Field) -> Bool {
+  claim result == (tank == :no_tank or not pump_overloads(field))
+
+  tank == :no_tank or budget(tank, field).spare() >= 0
 }
 
 // This is negative if the cable is overloaded even without a heater.
@@ -69,7 +82,7 @@ pub fn Budget.spare(self) -> Int { @cable - @hookups - @lights_and_pump }
 
 pub fn Budget.allows(self, heater: Heater) -> Bool { heater.load <= @spare() }
 
-pub fn Plan.budget(self) -> Budget { budget(@shed, @field) }
+pub fn Plan.budget(self) -> Budget { budget(@shed.cold_tank, @field) }
 
 // The watts on the cable with everything on.
 pub fn Plan.load(self) -> Int {
@@ -81,7 +94,7 @@ pub fn Plan.load(self) -> Int {
   shares.hookups + shares.lights_and_pump + (@heater?.load else 0)
 }
 
-// The hookups, the lights and the pump can be too much by themselves.
+// The hookups and the lights can be too much by themselves.
 pub fn Plan.is_overloaded(self) -> Bool {
   claim result == (@load() > @field.cable.amps * 230)
 

@@ -3,7 +3,7 @@
 import ./choices { Field, Shed, cubicle_counts }
 import ./equipment { ColdTank, Head, Heater, HotTank }
 import ./outcome { Outcome, try_out }
-import ./plan { Plan, overloads }
+import ./plan { Plan, allows_tank, overloads, pump_overloads }
 import ./shopping { total_price }
 
 pub data Finding { shed: Shed, verdict: Outcome }
@@ -14,17 +14,21 @@ pub type Search {
   dearest_first: List<Shed>,
   pub readonly best: Finding? = none,
 }
-  // It never tries or finds a shed whose heater is ruled out.
-  claim every shed in @dearest_first { not overloads(shed.heater, shed.cold_tank, @field) }
-  claim if @best is some(found) {
-    not overloads(found.shed.heater, found.shed.cold_tank, @field)
-  }
+  // It never tries or finds a shed whose heater or cold tank is ruled out.
+  claim every shed in @dearest_first { fits_whole(shed, @field) }
+  claim if @best is some(found) { fits_whole(found.shed, @field) }
+
+spec fn fits_whole(shed: Shed, field: Field) -> Bool {
+  not overloads(shed.heater, shed.cold_tank, field)
+    and (shed.cold_tank == :no_tank or not pump_overloads(field))
+}
 
 // The timers and the sink stay as they are, since those are for the farmer to decide.
 pub fn Search.new(current: Shed, field: Field) -> Search {
   claim result.field == field and result.best is none
 
-  sheds = sheds_like(current).filter(shed => Plan(shed, field).heater is not none)
+  sheds = sheds_like(current)
+    .filter(shed => allows_tank(shed.cold_tank, field) and Plan(shed, field).heater is not none)
   Search {
     field,
     dearest_first: sheds.sorted_by(shed => total_price(Plan(shed, field))).reversed(),

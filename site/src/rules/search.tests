@@ -34,6 +34,12 @@ test "nothing is found when every heater is ruled out" {
   expect run(Shed {}, Field { hookup: :amps_16 }) is none
 }
 
+test "a thin pipe gets a cold tank, unless its pump is ruled out" {
+  (shed, thin) = (Shed { cold_tank: :medium }, Field { party: 1, pipe_flow: 4 })
+  expect run(shed, Field { ..thin, cable: :amps_40 })?.shed.cold_tank == some(:small)
+  expect run(shed, Field { ..thin, cable: :amps_32 })?.shed.cold_tank == some(:no_tank)
+}
+
 // This lists the sheds in its own way, and counts two as the same if they're built alike.
 fn buildable(timer: Timer, sink: Sink, field: Field) -> Set<Plan> {
   var plans = Set<Plan>()
