@@ -1,4 +1,4 @@
-import test_tabs { css, open_tab }
+import test_tabs { BrowserTab, css, open_tab }
 import ../helpers { open_small_morning }
 
 with test_tabs
@@ -99,4 +99,48 @@ test "a shed whose showers only dribble isn't passed off as cheap" {
   tab = open_tab("/?design=\{{shed}," + `"field":{"pipe_flow":4,"party":1}}`)
   expect tab.texts(css(".verdict .badge")) == ["weak × 5"]
   expect tab.texts(css(".caveat")) == ["This is low, since the weak showers use less water."]
+}
+
+// The sheet on the page, which is also what's printed, and then the download.
+fn both_sheets(tab: BrowserTab) -> List<Text> {
+  tab.click("Download")
+  file = tab.downloads().last() else panic("nothing was downloaded")
+  tab.texts(css(".sheet")) + [file.text()]
+}
+
+test "the sheet owns up to an overloaded cable, all that's ruled out, and the cold showers" {
+  tab = open_tab("/")
+  for choice in ["Cold tank: 250 L", "The field", "Each hookup: 16 A"] { tab.click(choice) }
+  expect tab.texts(css(".sheet .total strong")) == ["£1,150", "£3.26"]
+  for sheet in both_sheets(tab) {
+    expect sheet.contains("The 63 A cable is overloaded by 17.7 A")
+    expect sheet.contains("The 3 kW immersion that I chose is ruled out")
+    expect sheet.contains("The 250 L cold tank that I chose is ruled out")
+    expect sheet.contains("the hot tap runs cold")
+    expect sheet.contains("Tried with 20 campers") and not sheet.contains("Sized for")
+    expect sheet.contains("None of the 20 campers gets a good shower")
+  }
+}
+
+test "the sheet names a cold tank that's ruled out, and not the heater that stays" {
+  shed = `"shed":{"heater":"gas_instant","cold_tank":"medium"}`
+  for sheet in both_sheets(open_tab("/?design=\{{shed}," + `"field":{"cable":"amps_32"}}`)) {
+    expect sheet.contains("The 250 L cold tank that I chose is ruled out")
+    expect sheet.contains("carries 31.0 A") and sheet.contains("9 of 20 campers get a good shower")
+    for words in ["LPG instant that I chose", "is overloaded", "runs cold", "roof bear"] {
+      expect not sheet.contains(words)
+    }
+  }
+}
+
+test "where the pump and the heater only fit apart, the sheet names the heater" {
+  tab = open_tab("/")
+  for choice in ["Heater: 7.2 kW instant", "Cold tank: 250 L"] { tab.click(choice) }
+  expect tab.texts(css("#equipment .total strong")) == ["£1,600"]
+  for sheet in both_sheets(tab) {
+    expect sheet.contains("The 7.2 kW instant that I chose is ruled out")
+    expect sheet.contains("the hot tap runs cold")
+    expect sheet.contains("Booster pump") and sheet.contains("Washing-up sink")
+    expect not sheet.contains("overload") and not sheet.contains("cold tank that I chose")
+  }
 }
