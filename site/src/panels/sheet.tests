@@ -1,5 +1,7 @@
+import json
 import test_tabs { BrowserTab, css, open_tab }
 import ../helpers { open_small_morning }
+import ../rules/choices { Choices, Field, Shed }
 
 with test_tabs
 
@@ -142,5 +144,28 @@ test "where the pump and the heater only fit apart, the sheet names the heater" 
     expect sheet.contains("the hot tap runs cold")
     expect sheet.contains("Booster pump") and sheet.contains("Washing-up sink")
     expect not sheet.contains("overload") and not sheet.contains("cold tank that I chose")
+  }
+}
+
+test "whatever she chooses, both sheets tell of all that's wrong, and of nothing else" (
+  shed: Shed,
+  field: Field,
+) {
+  set_time_limit(120s)
+  tab = open_tab("/?design={json.encode(Choices { shed, field })}")
+  list = tab.texts(css("#equipment")).join(" ")
+  has_heater = list.contains(shed.heater.label)
+  has_lost_tank = shed.cold_tank != :no_tank and not list.contains("Cold tank")
+
+  // The lights take 0.65 A.
+  amps_over = field.hookups * field.hookup.amps - field.cable.amps
+  for sheet in both_sheets(tab) {
+    expect sheet.contains("overloaded") == (amps_over >= 0)
+    expect sheet.contains("overloaded by {amps_over}.7 A") == (amps_over >= 0)
+    expect sheet.contains("The {shed.heater.label} that I chose is ruled out") == not has_heater
+    expect sheet.contains("{shed.cold_tank.litres} L cold tank that I chose") == has_lost_tank
+    expect sheet.contains("hot tap") == (list.contains("Hot tap") and not has_heater)
+    expect sheet.contains("Tried with {field.party * 5} campers")
+    expect sheet.contains(tab.texts(css(".verdict h2"))[0])
   }
 }
