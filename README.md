@@ -70,6 +70,10 @@ are the brief's.
   cable is only ever overloaded by the hookups and the lights alone. (plan.stet)
   - No suggestion is for a cold tank that's ruled out, and no shed that the search finds has one.
     (advice.stet, search.stet)
+- **The faults that are found for the plumber's sheet are just those that the shed has.** They're a
+  cable that's overloaded, and by how much, a heater or a cold tank that you chose and that's ruled
+  out, and a hot tap with no heater. Putting them in words, on the page and in the download, is only
+  tested. (faults.stet)
 - **The taps get no more heat than the tank began with, plus what the fitted heater could give.** A
   shower is always between the mains and 40 °C, and as warm as its share of that heat makes it. It
   gets less than the heat for 40 °C only if the top of the tank is cooler than that, or an instant
@@ -98,8 +102,8 @@ The rest is only tested, mostly against answers that were worked out by hand.
 - That the suggestions are the best ones, that the search's shed is the cheapest, and that a shed
   which they try out gets the same verdict as it does on the page.
 - That the page shows the right figures, charts and drawing, and saving, Undo and links. The page
-  does know which heater was asked for, so as to say why it's gone. A test rules out each heater in
-  turn, and reads back the verdict, the drawing and the lists.
+  does know which heater and cold tank were asked for, so as to say why they're gone. Tests rule out
+  each heater in turn, and a cold tank, and read back the verdict, the drawing and the lists.
 
 The printout and the dark colours were only checked by eye.
 

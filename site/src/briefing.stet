@@ -1,6 +1,7 @@
 // The words of the plumber's sheet, which go both on the page and in the file that's downloaded.
 import ./rules/choices { pitches }
 import ./rules/clock { time_of_day }
+import ./rules/faults { Fault }
 import ./rules/outcome { Outcome }
 import ./rules/plan { Plan }
 import ./rules/running_cost { Charge, total_pence }
@@ -15,7 +16,7 @@ pub fn site_summary(built: Plan) -> Text {
     "{field.hookups.with_noun("hookup", "hookups")} of {field.hookup.amps} A"
   }
 
-  "Sized for {pitches * field.party} campers on {pitches} pitches, with the mains at {field.season.mains_degrees} °C. "
+  "Tried with {pitches * field.party} campers on {pitches} pitches, with the mains at {field.season.mains_degrees} °C. "
     + "The pipe gives {field.pipe_flow} litres a minute. "
     + "The {field.cable.amps} A cable also feeds {hookups}, and carries {amps(built.load())} with everything on."
 }
@@ -28,6 +29,20 @@ pub fn morning_summary(verdict: Outcome) -> Text {
   }
 
   "{headline(verdict)}. {warmth}, and the longest wait is {minutes(verdict.longest_wait)}."
+}
+
+pub fn fault_warning(fault: Fault, built: Plan) -> Text {
+  match fault {
+    :overloaded(watts) => "The {built.field.cable.amps} A cable is overloaded by {amps(watts)}, with just the hookups and lights."
+    :heater_ruled_out(heater) =>
+      "The {heater.label} that I chose is ruled out, since the cable can't carry it."
+    :tank_ruled_out(tank) => "The {tank.litres} L cold tank that I chose is ruled out, since the cable can't carry its pump."
+    :hot_tap_runs_cold => if built.shed.sink.bowls == 1 {
+      "With no heater, the hot tap runs cold."
+    } else {
+      "With no heater, each hot tap runs cold."
+    }
+  }
 }
 
 pub fn amount_used(charge: Charge) -> Text {
@@ -90,14 +105,12 @@ pub fn questions(built: Plan) -> List<Text> {
   asked
 }
 
-pub fn as_text(built: Plan, verdict: Outcome, charges: [Charge]) -> Text {
-  var lines: List<Text> = [
-    "SHOWER BLOCK",
-    site_summary(built),
-    morning_summary(verdict),
-    "",
-    "EQUIPMENT (guide prices, without fitting)",
-  ]
+pub fn as_text(built: Plan, faults: [Fault], verdict: Outcome, charges: [Charge]) -> Text {
+  var lines: List<Text> = ["SHOWER BLOCK", site_summary(built), morning_summary(verdict)]
+  if not faults.is_empty() { lines.extend(["", "WHAT'S WRONG"]) }
+  for fault in faults { lines.push("- {fault_warning(fault, built)}") }
+
+  lines.extend(["", "EQUIPMENT (guide prices, without fitting)"])
   for item in equipment_list(built) {
     lines.push("{item.quantity} × {item.name} ({item.detail}): {pounds(item.price())}")
   }

@@ -3,6 +3,7 @@ import storage
 import extra/undo
 import ./rules/choices { Choices, Field, PipeFlow, Shed, Tariff }
 import ./rules/clock { last_tick }
+import ./rules/faults { find_faults }
 import ./rules/morning { record }
 import ./rules/outcome { outcome }
 import ./rules/plan { Plan }
@@ -31,6 +32,7 @@ pub live field = @chosen.field
 pub live tariff = @chosen.tariff
 
 pub live built = Plan(@shed, @field)
+pub live faults = find_faults(@shed, @field)
 pub live moments = record(@built)
 pub live verdict = outcome(@moments[last_tick])
 pub live charges = daily_charges(@moments[last_tick], @tariff)

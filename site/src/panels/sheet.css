@@ -5,6 +5,8 @@ h3 { margin: 0 0 0.4rem }
 p, ul { margin: 0 }
 li { margin-block: 0.2rem }
 
+#faults { color: var(--hot) }
+
 .halves { display: grid; grid-template-columns: repeat(auto-fit, minmax(min(21rem, 100%), 1fr)); gap: 1.25rem 2rem }
 .item { display: grid; line-height: 1.3 }
 .item small { font-weight: 400; color: var(--muted-foreground) }

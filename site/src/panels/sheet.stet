@@ -10,7 +10,7 @@ import ../rules/shopping { equipment_list, total_price }
 import ../words { pounds, pounds_and_pence }
 
 fn download() {
-  text = briefing.as_text(design.built, design.verdict, design.charges)
+  text = briefing.as_text(design.built, design.faults, design.verdict, design.charges)
   Files.download(File([text], "shower-block.txt"))
 }
 
@@ -22,6 +22,8 @@ pub view Sheet() {
       <button class="small" on.click={download()}><Icon name={icons.download}/>"Download"</button>
     </header>
     <p id="site-summary">{briefing.site_summary(design.built)}</p>
+    <p id="morning-summary">{briefing.morning_summary(design.verdict)}</p>
+    <Faults/>
     <div class="halves">
       <Equipment/>
       <RunningCost/>
@@ -33,6 +35,19 @@ pub view Sheet() {
       </ul>
     </div>
   </section>
+}
+
+view Faults() {
+  if design.faults.is_empty() { return }
+
+  <div id="faults">
+    <h3>"What's wrong"</h3>
+    <ul>
+      for at, fault in design.faults key at {
+        <li>{briefing.fault_warning(fault, design.built)}</li>
+      }
+    </ul>
+  </div>
 }
 
 view Equipment() {

@@ -61,7 +61,7 @@ test "the download has the whole sheet" {
   expect file.name == "shower-block.txt"
   expect file.text() == """
     SHOWER BLOCK
-    Sized for 5 campers on 5 pitches, with the mains at 15 °C. The pipe gives 14 litres a minute. The 63 A cable also feeds 5 hookups of 6 A, and carries 43.7 A with everything on.
+    Tried with 5 campers on 5 pitches, with the mains at 15 °C. The pipe gives 14 litres a minute. The 63 A cable also feeds 5 hookups of 6 A, and carries 43.7 A with everything on.
     All 5 campers get a good shower. None is lukewarm, and the longest wait is 10 min.
 
     EQUIPMENT (guide prices, without fitting)
