@@ -23,3 +23,24 @@ test "those who never get in are listed too, with no figures for a shower" {
   expect tab.texts(css("#camper-tally strong")) == ["30", "{30 - waiting}", "{waiting}"]
   expect tab.texts(css("#register td:nth-child(4)")).last() == "–"
 }
+
+test "a wait that's still going on at ten is given as a least, and no other is" {
+  tab = open_tab("/")
+  for step in ["Cubicles: 1", "Each camper's morning", "Download"] { tab.click(step) }
+  expect tab.texts(css(".verdict dd"))[1] == "at least 94 min"
+  expect tab.has_text(css("#morning-summary"), "the longest wait is at least 94 min.")
+  expect tab.downloads()[0].text().contains("the longest wait is at least 94 min.")
+
+  names = tab.texts(css("#register td:nth-child(1)"))
+  var unfinished = List<Text>()
+  for at, wait in tab.texts(css("#register td:nth-child(3)")) {
+    if wait.contains("at least") { unfinished.push("{names[at]} {wait}") }
+  }
+
+  expect unfinished.sorted()
+    == ["Jo at least 75 min", "Mali at least 94 min", "Una at least 85 min"]
+
+  for step in ["The field", "People on each pitch: 3"] { tab.click(step) }
+  expect tab.texts(css(".verdict dd"))[1] == "57 min"
+  expect not tab.has_text(css(".results"), "at least 57")
+}
