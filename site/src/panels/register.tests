@@ -1,5 +1,10 @@
+import json
 import test_tabs { css, open_tab }
 import ../helpers { open_small_morning }
+import ../rules/choices { Choices, Field, Pace, Shed }
+import ../rules/equipment { Timer }
+import ../rules/morning { Morning }
+import ../rules/plan { Plan }
 
 with test_tabs
 
@@ -43,4 +48,32 @@ test "a wait that's still going on at ten is given as a least, and no other is" 
   for step in ["The field", "People on each pitch: 3"] { tab.click(step) }
   expect tab.texts(css(".verdict dd"))[1] == "57 min"
   expect not tab.has_text(css(".results"), "at least 57")
+}
+
+// The morning is run on past ten here, to see whose wait was really over. One or two cubicles are
+// what leave a queue then, and the sink's queue mustn't be taken for one.
+test "wherever a wait is given as a plain figure, it would have been no longer after ten" {
+  shed = Shed { cubicles: each(1, 2), timer: each(Timer.untimed, Timer.three) }
+  field = Field { party: each(3, 4, 5, 6), pace: each(Pace.all) }
+  var morning = Morning(Plan(shed, field))
+  while not morning.is_over() { morning.advance() }
+  at_ten = copy morning.campers
+  while morning.headcount().still_waiting() > 0 { morning.advance() }
+  cut_off = at_ten.filter(camper => morning.campers[camper.id].waited > camper.waited)
+
+  tab = open_tab("/?design={json.encode(Choices { shed, field })}")
+  for step in ["Each camper's morning", "Download"] { tab.click(step) }
+  names = tab.texts(css("#register td:nth-child(1)"))
+  waits = tab.texts(css("#register td:nth-child(3)"))
+  for camper in at_ten {
+    hedge = if cut_off.has(camper) { "at least " } else { "" }
+    row = names.find(camper.name()) else panic("they have no row")
+    expect waits[row] == "{hedge}{camper.waited.ceil_div(6)} min"
+  }
+
+  most = at_ten.map(camper => camper.waited.ceil_div(6)).max() else 0
+  longest = "{if cut_off.is_empty() { "" } else { "at least " }}{most} min"
+  expect tab.texts(css(".verdict dd"))[1] == longest
+  expect tab.has_text(css("#morning-summary"), "wait is {longest}.")
+  expect tab.downloads()[0].text().contains("wait is {longest}.")
 }
