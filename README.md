@@ -16,8 +16,6 @@ It's written in Stet, whose pages are experimental. It has only been tried in Ch
 The brief doesn't settle these, so they're left as they were built.
 
 - **Should rates take fractions of a penny?** Today 24.5p is refused, with just "This isn't valid."
-- **Should the morning run on past ten?** Today "Longest wait" stops counting then, so it's too low
-  while anyone is still queueing, and nothing says so.
 - **Should the evening be simulated?** Today it's a share of the morning, so near 200% the cost can
   include more heat than a small heater could make in a day. An LPG heater's own 80 or 120 W counts
   against the cable, but isn't in the cost.
@@ -83,6 +81,9 @@ are the brief's.
   it. If none is given, there was none. (morning.stet, outcome.stet)
 - **A shower that's counted as good** was over by ten, and never under 37 °C or half a bar. Timing the
   wait for it is only tested. (outcome.stet, morning.stet)
+- **The longest wait is the longest of the campers' own,** and is marked as unfinished just when
+  somebody is in the shower queue at ten. That it then reads "at least", as each such camper's own
+  does, is only tested. (outcome.stet)
 - **Both queues are first come, first served.** No two share a cubicle or a bowl, and nobody queues
   while one stands empty. (queues.stet, morning.stet)
 

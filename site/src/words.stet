@@ -1,4 +1,5 @@
 // How amounts are written on the page.
+import ./rules/campers { Wait }
 import ./rules/clock { ticks_a_minute }
 import ./rules/outcome { Outcome }
 import ./rules/plan { volts }
@@ -15,7 +16,10 @@ pub fn bar(hundredths: Int) -> Text { "{hundredths / 100}.{(hundredths % 100).ze
 pub fn degrees(tenths: Int) -> Text { "{tenths / 10} °C" }
 
 // This rounds up, so that a wait that's too long is never shown as a bearable 10.
-pub fn minutes(ticks: Int) -> Text { "{ticks.ceil_div(ticks_a_minute)} min" }
+pub fn minutes(wait: Wait) -> Text {
+  so_far = "{wait.ticks.ceil_div(ticks_a_minute)} min"
+  if wait.is_over { so_far } else { "at least {so_far}" }
+}
 
 pub fn headline(verdict: Outcome) -> Text {
   everyone = verdict.headcount.served + verdict.headcount.still_waiting()
@@ -31,4 +35,6 @@ expect pounds_and_pence(123_405) == "£1,234.05"
 expect amps(3000) == "13.0 A"
 expect bar(7) == "0.07 bar"
 expect degrees(369) == "36 °C"
-expect minutes(60) == "10 min" and minutes(61) == "11 min"
+expect minutes(Wait { ticks: 60, is_over: true }) == "10 min"
+expect minutes(Wait { ticks: 61, is_over: true }) == "11 min"
+expect minutes(Wait { ticks: 60, is_over: false }) == "at least 10 min"

@@ -2,13 +2,23 @@
 import fields { Fields }
 import extra/data_table { column }
 import ../design
-import ../rules/campers { Camper }
+import ../rules/campers { Camper, Wait }
 import ../rules/clock { last_tick, time_of_day }
 import ../rules/outcome { complaints }
 import ../words { bar, degrees, minutes }
 
-// The shower's figures are none for someone who never got under one.
-data Entry { name: Text, began: Int?, waited: Int, coldest: Int?, pressure: Int?, verdict: Text }
+// The shower's figures are none for someone who never got under one. The table sorts by
+// `waited`, and shows `wait`.
+data Entry {
+  name: Text,
+  began: Int?,
+  waited: Int,
+  wait: Wait,
+  coldest: Int?,
+  pressure: Int?,
+  verdict: Text,
+}
+
 Entry is Fields
 
 fn entry_for(camper: Camper) -> Entry {
@@ -17,6 +27,7 @@ fn entry_for(camper: Camper) -> Entry {
     name: camper.name(),
     began: camper.shower?.began,
     waited: camper.waited,
+    wait: camper.wait(),
     coldest: camper.shower?.coldest,
     pressure: camper.shower?.lowest_pressure,
     verdict: if said.is_empty() { "good" } else { said },
@@ -27,7 +38,7 @@ fn Entry.cell(self, field: Str) -> Text? {
   match field {
     "name" => @name
     "began" => time_of_day(try @began)
-    "waited" => minutes(@waited)
+    "waited" => minutes(@wait)
     "coldest" => degrees(try @coldest)
     "pressure" => bar(try @pressure)
     else => @verdict

@@ -77,3 +77,11 @@ test "wherever a wait is given as a plain figure, it would have been no longer a
   expect tab.has_text(css("#morning-summary"), "wait is {longest}.")
   expect tab.downloads()[0].text().contains("wait is {longest}.")
 }
+
+test "waits sort by their length, whether they're over or not" {
+  tab = open_tab(`/?design={"shed":{"cubicles":1}}`)
+  for step in ["Each camper's morning", "Queued"] { tab.click(step) }
+  lengths = tab.texts(css("#register td:nth-child(3)"))
+    .filter_map(wait => wait.replace("at least ", "").cut(' ').0.to_int())
+  expect lengths.size == 20 and lengths == lengths.sorted()
+}

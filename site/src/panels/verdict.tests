@@ -60,7 +60,7 @@ test "the verdict and the cost take in the whole morning, right up to ten" {
   shed = `"shed":{"cubicles":1,"head":"eco","timer":"three","sink":"no_sink"}`
   tab = open_tab("/?design=\{{shed}," + `"field":{"party":6,"pace":"rush"}}`)
   expect tab.texts(css(".complaint-unserved")) == ["still waiting at ten × 8"]
-  expect tab.texts(css(".verdict dd"))[1] == "129 min"
+  expect tab.texts(css(".verdict dd"))[1] == "at least 129 min"
   expect tab.texts(css("#running-cost td:nth-child(2)"))[0] == "{23 * 18 * 3 / 2} L"
 }
 

@@ -73,6 +73,11 @@ pub fn Camper.is_served(self) -> Bool {
   @stage is :at_breakfast | :queueing_for_sink | :washing_up | :finished
 }
 
+// Time in the queue for a shower. Until it's over, `ticks` is only the least that it will come to.
+pub data Wait { ticks: Int, is_over: Bool }
+
+pub fn Camper.wait(self) -> Wait { Wait { ticks: @waited, is_over: @stage != :queueing } }
+
 pub fn Camper.has_waited_too_long(self) -> Bool { @waited > patience_minutes * ticks_a_minute }
 
 pub fn Camper.is_cut_short(self, timer: Timer) -> Bool {

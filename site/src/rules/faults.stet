@@ -11,9 +11,13 @@ pub type Fault =
 
 pub fn find_faults(asked: Shed, field: Field) -> List<Fault> {
   spec excess = field.hookups * field.hookup.amps * 230 + lights_load - field.cable.amps * 230
-  claim every watts: Int { result.has(:overloaded(watts)) == (excess > 0 and watts == excess) }
+  claim every watts: Int {
+    result.has(:overloaded(watts)) == (excess > 0 and watts == excess)
+  }
+
   claim every heater: Heater {
-    result.has(:heater_ruled_out(heater)) == (heater == asked.heater and loses_its_heater(asked, field))
+    result.has(:heater_ruled_out(heater))
+      == (heater == asked.heater and loses_its_heater(asked, field))
   }
 
   claim every tank: ColdTank {

@@ -1,5 +1,5 @@
 // How a morning went, as the campers would tell it.
-import ./campers { Camper, Headcount, cold_below, lukewarm_below, weak_below }
+import ./campers { Camper, Headcount, Wait, cold_below, lukewarm_below, weak_below }
 import ./equipment { Timer }
 import ./morning { Morning }
 import ./plan { Plan }
@@ -53,8 +53,8 @@ pub data Outcome {
   happy: Int,
   complaints: List<Complaint>,
   first_lukewarm: Lukewarm?,
-  // In ticks.
-  longest_wait: Int,
+  // Anyone who's still queueing might yet wait longest, so it isn't over until every wait is.
+  longest_wait: Wait,
   // This is the lowest that anyone met in a shower.
   lowest_pressure: Int?,
   cut_short: Int,
@@ -64,6 +64,11 @@ pub fn outcome(end: Morning) -> Outcome {
   claim result.headcount == end.headcount()
   claim result.happy
     == end.campers.count(camper => complaints(camper, end.plan.shed.timer).is_empty())
+
+  // The longest wait is somebody's, and is final just if nobody is left in the shower queue.
+  claim any camper in end.campers { camper.waited == result.longest_wait.ticks }
+  claim every camper in end.campers { camper.waited <= result.longest_wait.ticks }
+  claim result.longest_wait.is_over == every camper in end.campers { camper.stage != :queueing }
 
   // The first lukewarm shower is somebody's, and nobody had one earlier.
   claim if result.first_lukewarm is some(first) {
@@ -84,7 +89,10 @@ pub fn outcome(end: Morning) -> Outcome {
     happy: end.campers.count(camper => complaints(camper, timer).is_empty()),
     complaints: end.campers.flat_map(camper => complaints(camper, timer)),
     first_lukewarm: first_lukewarm(end.campers),
-    longest_wait: end.campers.map(camper => camper.waited).max() else 0,
+    longest_wait: Wait {
+      ticks: end.campers.map(camper => camper.waited).max() else 0,
+      is_over: end.campers.all(camper => camper.wait().is_over),
+    },
     lowest_pressure: end.campers.filter_map(camper => camper.shower?.lowest_pressure).min(),
     cut_short: end.campers.count(
       camper => camper.shower is not none and camper.is_cut_short(timer)

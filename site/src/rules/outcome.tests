@@ -34,7 +34,8 @@ test "with no heater, the first shower is the first lukewarm one, and nobody is 
 test "five campers in one cubicle are all happy, though a timer stops three of them" {
   shed = Shed { cubicles: 1, timer: :five, sink: :no_sink }
   found = try_out(Plan(shed, Field { party: 1, pace: :lazy, pipe_flow: 12 }))
-  expect (found.happy, found.cut_short, found.longest_wait, found.grumbling()) == (5, 3, 0, 0)
+  expect (found.happy, found.cut_short, found.grumbling()) == (5, 3, 0)
+  expect found.longest_wait == Wait { ticks: 0, is_over: true }
   expect found.lowest_pressure == 167 and found.first_lukewarm is none
 }
 
