@@ -229,3 +229,25 @@ test "nothing that she does with a link changes her own design, unless she keeps
     expect tab.stored(:local, "shower-block") == hers
   }
 }
+
+// This is how a design was saved and linked while rates were whole pence.
+const with_whole_pence =
+  `{"shed":{"cubicles":2,"head":"standard","timer":"untimed","heater":"immersion_3",`
+    + `"hot_tank":"medium","cold_tank":"no_tank","sink":"single"},`
+    + `"field":{"pipe_flow":14,"cable":"amps_63","hookups":5,"hookup":"amps_6","party":4,`
+    + `"season":"summer","pace":"busy"},`
+    + `"tariff":{"electricity":30,"lpg":9999,"water":210,"evening":50}}`
+
+test "a design with rates in whole pence opens at those rates, wherever it was kept" {
+  tab = open_tab("/")
+  match each("own", "link", "open link") {
+    "own" => tab.store(:local, "shower-block", with_whole_pence)
+    "link" => tab.visit("/?design={with_whole_pence}")
+    else => tab.store(:session, "shower-block-link", with_whole_pence)
+  }
+
+  tab.reload()
+  expect tab.value("Electricity, pence a kWh") == "30" and tab.value("LPG, pence a kWh") == "9999"
+  expect tab.value("Water, pence a m³") == "210" and tab.value("Evening, % of morning") == "50"
+  expect tab.texts(css("#running-cost .total strong")) == ["£10.72"]
+}
