@@ -169,3 +169,51 @@ test "whatever she chooses, both sheets tell of all that's wrong, and of nothing
     expect sheet.contains(tab.texts(css(".verdict h2"))[0])
   }
 }
+
+const electricity_box = "Electricity, pence a kWh"
+const lpg_box = "LPG, pence a kWh"
+const water_box = "Water, pence a m³"
+const evening_box = "Evening, % of morning"
+
+fn enter(tab: BrowserTab, box: Str, typed: Str) {
+  tab.type(box, typed)
+  tab.press("enter")
+}
+
+// Each line's cost, and then the day's.
+fn costs(tab: BrowserTab) -> List<Text> {
+  tab.texts(css("#running-cost td:nth-child(3), #running-cost .total strong"))
+}
+
+test "she can enter the rates on her bill, and a reload and a link keep them" {
+  tab = open_tab("/")
+  enter(tab, electricity_box, "24.5")
+  expect costs(tab) == ["£3.02", "£5.70", "£0.37", "£0.22", "£9.31"]
+  expect tab.value(electricity_box) == "24.5"
+
+  enter(tab, electricity_box, "24.86")
+  enter(tab, water_box, "210.75")
+  tab.click("Copy link")
+  query = tab.copied()?.cut('?').1 else panic("no design was copied")
+  tab.reload()
+  for opened in [tab, open_tab("/?{query}", browser: "van")] {
+    expect costs(opened) == ["£3.03", "£5.79", "£0.37", "£0.22", "£9.41"]
+    expect opened.value(electricity_box) == "24.86" and opened.value(water_box) == "210.75"
+  }
+}
+
+const allowed_rates = "Give 0 to 9999 pence, with up to two decimal places."
+const allowed_shares = "Give a whole number from 0 to 200."
+
+test "an entry that's refused is told what's allowed" {
+  (box, typed, allowed) = each(
+    (electricity_box, "24.567", allowed_rates),
+    (electricity_box, "-1", allowed_rates),
+    (electricity_box, "9999.01", allowed_rates),
+    (electricity_box, "lots", allowed_rates),
+    (evening_box, "12.5", allowed_shares),
+  )
+  tab = open_tab("/")
+  enter(tab, box, typed)
+  expect tab.screen().contains(allowed) and costs(tab).last() == "£9.95"
+}
