@@ -217,3 +217,46 @@ test "an entry that's refused is told what's allowed" {
   enter(tab, box, typed)
   expect tab.screen().contains(allowed) and costs(tab).last() == "£9.95"
 }
+
+type Hundredths = Int where 0 <= it <= 999_900
+
+fn spelled(rate: Hundredths) -> Text {
+  if rate % 100 == 0 { return "{rate / 100}" }
+  "{rate / 100}.{if rate % 10 == 0 { "{rate / 10 % 10}" } else { (rate % 100).zero_pad(2) }}"
+}
+
+// The small morning takes 270 litres and 7,849 Wh of heat, which is 9,572 Wh of gas.
+test "any rates with two decimal places are shown, kept and charged just as she typed them" (
+  electricity: Hundredths,
+  lpg: Hundredths,
+  water: Hundredths,
+) {
+  set_time_limit(120s)
+  shed = `"shed":{"cubicles":1,"head":"eco","heater":"gas_instant","sink":"no_sink"}`
+  tab = open_tab("/?design=\{{shed}," + `"field":{"party":1}}`)
+  rates = [(water_box, water, 270), (lpg_box, lpg, 9572), (electricity_box, electricity, 900)]
+  for (box, rate, _) in rates { enter(tab, box, "{rate / 100}.{(rate % 100).zero_pad(2)}") }
+  for (box, rate, _) in rates { expect tab.value(box) == spelled(rate) }
+
+  tab.reload()
+  lines = rates.map(((_, rate, used)) => (used * rate + 50_000) / 100_000)
+  expect costs(tab) == (lines + [lines.sum()]).map(pence => pounds_and_pence(pence))
+}
+
+test "in every box, anything else changes nothing, and she's told what's allowed" {
+  box = each(electricity_box, lpg_box, water_box, evening_box)
+  too_much = if box == evening_box {
+    ["201", "12.5", "50.0"]
+  } else {
+    ["10000", "9999.01", "0.001"]
+  }
+
+  for typed in too_much[..] + ["", " ", ".", "-1", "lots", "5p", "1e2", "1.2.3", "24,5", "24.500"] {
+    tab = open_tab(`/?design={"field":{"party":1}}`)
+    (before, shown) = (tab.stored(:local, "shower-block"), tab.value(box))
+    enter(tab, box, typed)
+    expect tab.screen().contains(if box == evening_box { allowed_shares } else { allowed_rates })
+    expect tab.stored(:local, "shower-block") == before and tab.value(box) == shown
+    tab.close()
+  }
+}
