@@ -15,7 +15,6 @@ It's written in Stet, whose pages are experimental. It has only been tried in Ch
 
 The brief doesn't settle these, so they're left as they were built.
 
-- **Should rates take fractions of a penny?** Today 24.5p is refused, with just "This isn't valid."
 - **Should the evening be simulated?** Today it's a share of the morning, so near 200% the cost can
   include more heat than a small heater could make in a day. An LPG heater's own 80 or 120 W counts
   against the cable, but isn't in the cost.
@@ -59,7 +58,8 @@ are the brief's.
     what's built. (shopping.stet)
   - The running cost pays once for the heat that was delivered and once for the tank's leak, in the
     fitted heater's fuel and at its efficiency. With no heater it pays for neither. The water is paid
-    for once, and every line is at your rate. (running_cost.stet)
+    for once, and every line is what it uses at exactly your rate, to the nearest penny with a half
+    going up. Reading the rate that you type is only tested. (running_cost.stet)
   - No suggestion, and no shed that the search finds, has a heater that's ruled out. A suggestion
     changes one part, and carries the verdict and the extra price of the shed that it leads to.
     (advice.stet, search.stet)
@@ -120,6 +120,8 @@ The printout and the dark colours were only checked by eye.
 - The suggestions and the search never change the sink, since doing without would always look good.
 - A day's cost is the simulated morning, plus a share for the evening that you can set, the tank's
   leaked heat and the lights.
+- A rate is from 0 to 9999 pence with up to two decimal places, and the evening's share is a whole
+  number from 0 to 200. Anything else is put back as it was, with a message that says what's allowed.
 
 ## The code
 

@@ -2,12 +2,16 @@
 import browser
 import icons { Icon }
 import extra/data_table { column }
+import widgets/toasts
 import ../briefing
 import ../design
-import ../rules/choices { Tariff }
+import ../rules/choices { Rate, Tariff }
+import ../rules/entries { allowed_rate, allowed_percent, read_rate, read_percent }
 import ../rules/running_cost { total_pence }
 import ../rules/shopping { equipment_list, total_price }
 import ../words { pounds, pounds_and_pence }
+
+const evening_label = "Evening, % of morning"
 
 fn download() {
   text = briefing.as_text(design.built, design.faults, design.verdict, design.charges)
@@ -106,37 +110,55 @@ view Rates() {
   tariff = design.tariff
 
   <div class="rates">
-    <label>
-      "Electricity, pence a kWh"
-      <input
-        inputmode="numeric"
-        value={tariff.electricity}
-        on.change={design.set_tariff(Tariff { ..design.tariff, electricity: value })}
-      />
-    </label>
-    <label>
-      "LPG, pence a kWh"
-      <input
-        inputmode="numeric"
-        value={tariff.lpg}
-        on.change={design.set_tariff(Tariff { ..design.tariff, lpg: value })}
-      />
-    </label>
-    <label>
-      "Water, pence a m³"
-      <input
-        inputmode="numeric"
-        value={tariff.water}
-        on.change={design.set_tariff(Tariff { ..design.tariff, water: value })}
-      />
-    </label>
-    <label>
-      "Evening, % of morning"
-      <input
-        inputmode="numeric"
-        value={tariff.evening}
-        on.change={design.set_tariff(Tariff { ..design.tariff, evening: value })}
-      />
-    </label>
+    <RateBox
+      label="Electricity, pence a kWh"
+      rate={tariff.electricity}
+      on.enter={design.set_tariff(Tariff { ..design.tariff, electricity: value })}
+    />
+    <RateBox
+      label="LPG, pence a kWh"
+      rate={tariff.lpg}
+      on.enter={design.set_tariff(Tariff { ..design.tariff, lpg: value })}
+    />
+    <RateBox
+      label="Water, pence a m³"
+      rate={tariff.water}
+      on.enter={design.set_tariff(Tariff { ..design.tariff, water: value })}
+    />
+    <EveningShare/>
   </div>
+}
+
+// These boxes hold text, since a field that holds a number only says that a wrong one "isn't
+// valid".
+view RateBox(label: Str, rate: Rate, on.enter: Rate) {
+  fn enter(typed: Str) {
+    entered = read_rate(typed) else return refuse(label, allowed_rate)
+    on.enter(entered)
+  }
+
+  <label>
+    {label}
+    <input
+      inputmode="decimal"
+      value={rate.text().without_trailing_zeros()}
+      on.change={enter(value)}
+    />
+  </label>
+}
+
+view EveningShare() {
+  fn enter(typed: Str) {
+    evening = read_percent(typed) else return refuse(evening_label, allowed_percent)
+    design.set_tariff(Tariff { ..design.tariff, evening })
+  }
+
+  <label>
+    {evening_label}
+    <input inputmode="numeric" value="{design.tariff.evening}" on.change={enter(value)}/>
+  </label>
+}
+
+fn refuse(label: Str, allowed: Str) {
+  toasts.show("{label}: {allowed}", kind: :error, duration: 10s)
 }

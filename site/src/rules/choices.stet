@@ -63,17 +63,37 @@ pub data Field {
   pace: Pace = :busy,
 }
 
-pub type Pence = Int where 0 <= it <= 9999, "Give a whole number of pence, up to 9999."
-pub type Percent = Int where 0 <= it <= 200, "Give a whole number from 0 to 200."
+pub type Hundredths = Decimal(2)
+pub type Rate = Hundredths where 0 <= it <= 9999
+pub type Percent = Int where 0 <= it <= 200
 
-// Electricity and LPG are priced by the kWh, and water by the cubic metre. `evening` is the water
-// that's used in the rest of the day, as a percentage of the morning's.
-pub data Tariff {
+// Rates are in pence, by the kWh for electricity and LPG, and by the cubic metre for water.
+// `evening` is the water that's used in the rest of the day, as a percentage of the morning's.
+pub data Tariff { electricity: Rate = 27, lpg: Rate = 15, water: Rate = 210, evening: Percent = 50 }
+
+pub Tariff is Json {
+  version = 2
+  fn upgrade(take old: TariffV1) -> Tariff {
+    Tariff {
+      electricity: Hundredths(old.electricity),
+      lpg: Hundredths(old.lpg),
+      water: Hundredths(old.water),
+      evening: old.evening,
+    }
+  }
+}
+
+// Designs that were saved or linked with rates in whole pence still open.
+type Pence = Int where 0 <= it <= 9999
+
+data TariffV1 {
   electricity: Pence = 27,
   lpg: Pence = 15,
   water: Pence = 210,
   evening: Percent = 50,
 }
 
+pub TariffV1 is Json
+
 pub data Choices { shed: Shed = Shed {}, field: Field = Field {}, tariff: Tariff = Tariff {} }
-pub Choices is Json
+pub Choices is Json { is_saved = true }

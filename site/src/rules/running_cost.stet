@@ -36,7 +36,8 @@ pub fn daily_charges(end: Morning, tariff: Tariff) -> List<Charge> {
     }
   }
 
-  // The water is paid for once, and every line is at her own rate, to the nearest penny.
+  // The water is paid for once, and every line is at her own rate, to the nearest penny. A half
+  // goes up.
   claim result.count(line => line.label == "Water") == 1
   claim every line in result {
     rate = match line.meter {
@@ -45,7 +46,7 @@ pub fn daily_charges(end: Morning, tariff: Tariff) -> List<Charge> {
       :lpg => tariff.lpg
     }
 
-    (line.pence * 1000 - line.used * rate).abs() <= 500
+    -50_000 < line.pence * 100_000 - line.used * rate.units <= 50_000
   }
 
   // She never pays for gas without a gas heater, and nothing that she uses earns her money.
@@ -97,7 +98,7 @@ fn charge(label: Str, meter: Meter, used: Int, tariff: Tariff) -> Charge {
     :lpg => tariff.lpg
   }
 
-  Charge { label, meter, used, pence: rounded(used * rate, 1000) }
+  Charge { label, meter, used, pence: rounded(used * rate.units, 1000 * 100) }
 }
 
 fn rounded(amount: Int, divisor: Int) -> Int { (amount + divisor / 2) / divisor }

@@ -40,3 +40,9 @@ test "an instant gas heater pays the price of LPG, and has no tank to keep hot" 
 test "a heater that's ruled out costs nothing" {
   expect charges(Shed { heater: :immersion_9 }) == [("Water", 450, 95), ("Lights and fan", 900, 24)]
 }
+
+// The lights take 900 Wh, so at 5p they come to 4.5p.
+test "half a penny goes up, and anything less goes down" {
+  expect charges(Shed {}, Tariff { electricity: 5 }).last() == ("Lights and fan", 900, 5)
+  expect charges(Shed {}, Tariff { electricity: 4.99 }).last() == ("Lights and fan", 900, 4)
+}
