@@ -11,17 +11,6 @@ It's written in Stet, whose pages are experimental. It has only been tried in Ch
     stet prove          # proves the claims
     stet release        # writes the site to site/dist
 
-## Questions for the owner
-
-The brief doesn't settle these, so they're left as they were built.
-
-- **Should the evening be simulated?** Today it's a share of the morning, so near 200% the cost can
-  include more heat than a small heater could make in a day. An LPG heater's own 80 or 120 W counts
-  against the cable, but isn't in the cost.
-- **Should Undo outlast a reload?** Today "Start again" and then a reload loses the design.
-- **Should the keyboard reach the names in the drawing?** Today only hovering says who a figure is,
-  and which pitch they're from.
-
 ## Using it
 
 1. Under **The field**, give your pipe, your cable, the hookups and who's staying.
@@ -33,10 +22,19 @@ The brief doesn't settle these, so they're left as they were built.
 
 The design is kept in the browser, and every change can be undone until the page is reloaded or
 another tab changes it. A link opens beside your own design, in that tab alone, and only replaces
-yours if you choose to keep it.
+yours if you choose to keep it. Designs that were saved or linked by an earlier version still open.
+
+## Its limits
 
 This is a sketch to talk over, and not a survey. The prices are guesses, and the model hasn't been
 compared with a real shed. "How it's worked out", at the foot of the page, gives what it assumes.
+
+- The morning ends at ten. A wait that's still going on then is given as "at least" so long.
+- The evening is a share of the morning, and isn't simulated. So a large share may bill more heat than
+  a small heater could make.
+- An LPG heater's own 80 or 120 W counts against the cable, but isn't in the cost.
+- Undo doesn't outlast a reload, so "Start again" and then a reload loses the design.
+- The keyboard doesn't reach the names in the drawing. Only hovering says who a figure is.
 
 ## The rules that it keeps
 

@@ -102,6 +102,13 @@ test "a section that's open stays open over a reload, and the page stays still" 
   tab.click("Slow")
 }
 
+test "she's told what the running cost overstates and leaves out" {
+  tab = open_tab("/")
+  tab.click("How it's worked out")
+  expect tab.has_text(css(".assumptions"), "may bill more heat than a small heater could make")
+  expect tab.has_text(css(".assumptions"), "an LPG heater's own electricity are left out")
+}
+
 test "clicking about at random breaks nothing" {
   set_time_limit(120s)
   tab = open_tab("/")

@@ -34,8 +34,9 @@ pub view Assumptions() {
     <dt>"Money"</dt>
     <dd>
       "Equipment prices are rough guesses, to be replaced by quotes. A day is this morning, plus your "
-      "share for the evening, the tank's leaked heat and six hours of lights. Standing charges and "
-      "waste water are left out."
+      "share for the evening, the tank's leaked heat and six hours of lights. The evening is only a share "
+      "of the morning, so a large share may bill more heat than a small heater could make. Standing "
+      "charges, waste water and an LPG heater's own electricity are left out."
     </dd>
   </dl>
 }
