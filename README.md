@@ -104,7 +104,7 @@ The rest is only tested, mostly against answers that were worked out by hand.
   does know which heater and cold tank were asked for, so as to say why they're gone. Tests rule out
   each heater in turn, and a cold tank, and read back the verdict, the drawing and the lists.
 
-The printout and the dark colours were only checked by eye.
+The printout's layout and the dark colours were only checked by eye.
 
 ## Where the brief was silent
 

@@ -260,3 +260,19 @@ test "in every box, anything else changes nothing, and she's told what's allowed
     tab.close()
   }
 }
+
+test "the faults and the count of good showers are on the printout" {
+  tab = open_tab(`/?design={"field":{"hookup":"amps_16"}}`)
+  tab.set_printing(true)
+  expect tab.is_visible(css("#faults")) and tab.is_visible(css("#morning-summary"))
+  expect not tab.is_visible("Download")
+}
+
+// The last line is the lights' 900 Wh.
+test "the fullest site can be charged at the highest rates" {
+  shed = `"shed":{"cubicles":4,"head":"drench","heater":"gas_boiler","cold_tank":"large"}`
+  tab = open_tab("/?design=\{{shed}," + `"field":{"party":6,"pipe_flow":30}}`)
+  for box in [electricity_box, lpg_box, water_box] { enter(tab, box, "9999") }
+  enter(tab, evening_box, "200")
+  expect costs(tab).size == 6 and costs(tab)[4] == "£89.99"
+}
