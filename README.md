@@ -18,11 +18,27 @@ It's written in Stet, whose pages are experimental. It has only been tried in Ch
 3. **Play the morning**, or drag along the charts. Until you do, the drawing shows the first lukewarm
    shower, or if there's none, the lowest pressure.
 4. Take one of the suggested changes, or have it find the cheapest shed that pleases everyone.
-5. Print or download the equipment list and the daily running cost, or copy a link for your plumber.
+5. Under **My year**, list the kinds of morning that you get, and have it find the best shed for them.
+6. Print or download the equipment list and the running costs, or copy a link for your plumber.
 
 The design is kept in the browser, and every change can be undone until the page is reloaded or
 another tab changes it. A link opens beside your own design, in that tab alone, and only replaces
 yours if you choose to keep it. Designs that were saved or linked by an earlier version still open.
+
+## Your year
+
+- A year has one to six rows, which may repeat. Each is a season, the people on each pitch, a pace and
+  a whole number of days: at least 1 a row, and at most 365 in all. You keep the shed for 1 to 20 whole
+  years. Anything else changes nothing, and a message says what's allowed.
+- Each row's figures are what the page gives for that morning alone. A row falls short if any camper
+  misses a good shower.
+- The totals count every listed day once, at its cost in whole pence. The cost to own is the equipment
+  plus the years of running. Both costs are marked as low if any row's day is.
+- "Find the best for my year" chooses among the same sheds as "Find the cheapest that works". It takes
+  the most good showers, then the least grumbling over all the days, then the lowest cost to own, and
+  then the lowest price. Any change to the design stops it.
+- The year is saved, linked, undone and reset with the rest of the design. A design from before there
+  were years opens with the starting one.
 
 ## Its limits
 
