@@ -50,3 +50,8 @@ input { position: absolute; inset: 0 -8px; width: calc(100% + 16px); height: 100
   .timeline { grid-template-columns: 4.6rem minmax(0, 1fr); padding-top: 0.9rem }
   .hours span:nth-child(even) { display: none }
 }
+
+/* On screen the marker's label rises into the row of buttons, which isn't printed. */
+@media print {
+  .timeline { padding-top: 1.5rem }
+}

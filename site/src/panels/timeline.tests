@@ -59,3 +59,11 @@ test "the showers read as off while only a hot tap is running" {
   tab.type("Time of day", "50")
   expect tab.texts(css(".timeline dd")) == ["1 person", "2.45 bar", "off"]
 }
+
+test "in print, the first lukewarm shower's label is clear of the drawing" {
+  tab = open_tab("/")
+  tab.resize(each(400, 720, 1050), 1000)
+  tab.set_printing(true)
+  picture = tab.bounding_box(css(".picture"))
+  expect tab.bounding_box(css(".marker span")).y >= picture.y + picture.height
+}
