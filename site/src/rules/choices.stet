@@ -2,6 +2,7 @@
 // can be built from it.
 import json { Json }
 import ./equipment { ColdTank, Head, Heater, HotTank, Sink, Timer }
+import ./year { Year }
 
 pub const pitches = 5
 
@@ -95,5 +96,11 @@ data TariffV1 {
 
 pub TariffV1 is Json
 
-pub data Choices { shed: Shed = Shed {}, field: Field = Field {}, tariff: Tariff = Tariff {} }
+pub data Choices {
+  shed: Shed = Shed {},
+  field: Field = Field {},
+  tariff: Tariff = Tariff {},
+  year: Year = Year {},
+}
+
 pub Choices is Json { is_saved = true }
