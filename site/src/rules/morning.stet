@@ -82,6 +82,15 @@ pub fn Morning.headcount(self) -> Headcount {
 
 pub fn Morning.is_over(self) -> Bool { @tick >= last_tick }
 
+// Runs a morning without keeping its moments.
+pub fn run_to_ten(plan: Plan) -> Morning {
+  claim result.tick == last_tick and identical(result.plan, plan)
+
+  var morning = Morning(plan)
+  while not morning.is_over() { morning.advance() }
+  morning
+}
+
 // Every moment from seven o'clock to ten, so that a moment's position is its tick.
 pub fn record(plan: Plan) -> List<Morning> {
   claim result.size == last_tick + 1

@@ -1,7 +1,7 @@
 // How a morning went, as the campers would tell it.
 import ./campers { Camper, Headcount, Wait, cold_below, lukewarm_below, weak_below }
 import ./equipment { Timer }
-import ./morning { Morning }
+import ./morning { Morning, run_to_ten }
 import ./plan { Plan }
 
 // `weight` is how much a complaint counts when two sheds are compared.
@@ -100,12 +100,7 @@ pub fn outcome(end: Morning) -> Outcome {
   }
 }
 
-// Runs a morning without keeping its moments.
-pub fn try_out(plan: Plan) -> Outcome {
-  var morning = Morning(plan)
-  while not morning.is_over() { morning.advance() }
-  outcome(morning)
-}
+pub fn try_out(plan: Plan) -> Outcome { outcome(run_to_ten(plan)) }
 
 fn first_lukewarm(campers: [Camper]) -> Lukewarm? {
   tick = try campers.filter_map(camper => camper.shower?.lukewarm_at).min()

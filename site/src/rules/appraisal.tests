@@ -1,0 +1,50 @@
+import ./choices { Field, Pace, Party, Season }
+import ./clock { last_tick }
+import ./morning { record }
+import ./year { Year }
+
+// That's 20 × 4 + 60 × 6 + 20 × 6 good showers, and five years of running on top of £1,920.
+test "the starting shed over the starting year" {
+  found = appraise(Choices {})
+  expect found.days.map(day => (day.verdict.happy, day.campers(), day.pence))
+    == [(4, 15, 971), (6, 20, 995), (6, 10, 902)]
+  expect (found.good_showers, found.showers_wanted) == (560, 1700)
+  expect (found.pence_a_year, found.price, found.pence_to_own) == (97_160, 1920, 677_800)
+}
+
+// That August has 12 cold showers, which count 3 each, 8 weak ones and 9 long waits.
+test "rows that repeat are each counted, and so is each day's grumbling" {
+  august = Row { season: :summer, party: 4, pace: :busy, days: 2 }
+  found = appraise(Choices { year: Year { rows: [august, august, Row { ..august, days: 3 }] } })
+  expect (found.good_showers, found.showers_wanted) == (7 * 6, 7 * 20)
+  expect (found.grumbling, found.pence_a_year) == (7 * 53, 7 * 995)
+}
+
+test "the morning on show has no part in the year" (season: Season, party: Party, pace: Pace) {
+  set_time_limit(120s)
+  expect appraise(Choices { field: Field { season, party, pace } }) == appraise(Choices {})
+}
+
+// This goes through the year a day at a time, with each morning recorded as the page records it.
+test "a year is the sum of its mornings, each as the page gives it" (design: Choices) {
+  set_time_limit(120s)
+  found = appraise(design)
+  var good = 0, wanted = 0, pence = 0
+  for at, row in design.year.rows {
+    field = Field { ..design.field, season: row.season, party: row.party, pace: row.pace }
+    end = record(Plan(design.shed, field))[last_tick]
+    (verdict, cost) = (outcome(end), total_pence(daily_charges(end, design.tariff)))
+    expect found.days[at] == Day { row, verdict, pence: cost }
+    expect found.days[at].falls_short() == not verdict.is_perfect()
+    for _ in 0..row.days {
+      good += verdict.happy
+      wanted += end.campers.size
+      pence += cost
+    }
+  }
+
+  var owned = total_price(Plan(design.shed, design.field)) * 100
+  for _ in 0..design.year.years_kept { owned += pence }
+  expect (found.good_showers, found.showers_wanted) == (good, wanted)
+  expect (found.pence_a_year, found.pence_to_own) == (pence, owned)
+}
