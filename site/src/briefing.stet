@@ -1,4 +1,5 @@
 // The words of the plumber's sheet, which go both on the page and in the file that's downloaded.
+import ./rules/appraisal { Appraisal, Day }
 import ./rules/choices { pitches }
 import ./rules/clock { time_of_day }
 import ./rules/faults { Fault }
@@ -6,7 +7,10 @@ import ./rules/outcome { Outcome }
 import ./rules/plan { Plan }
 import ./rules/running_cost { Charge, total_pence }
 import ./rules/shopping { equipment_list, total_price }
-import ./words { amps, headline, minutes, pounds, pounds_and_pence }
+import ./rules/year { Years }
+import ./words {
+  amps, headline, kind_of_morning, lukewarm_time, minutes, out_of, pounds, pounds_and_pence,
+}
 
 pub fn site_summary(built: Plan) -> Text {
   field = built.field
@@ -69,6 +73,34 @@ pub fn cost_warning(verdict: Outcome) -> Text? {
   none
 }
 
+pub fn day_cost(day: Day) -> Text {
+  pounds_and_pence(day.pence) + (if cost_warning(day.verdict) is none { "" } else { " (low)" })
+}
+
+// Each total's label, and then its figure.
+pub fn year_totals(appraisal: Appraisal, years_kept: Years) -> List<(Text, Text)> {
+  [
+    ("Good showers in the year", out_of(appraisal.good_showers, appraisal.showers_wanted)),
+    ("The year's running cost", pounds_and_pence(appraisal.pence_a_year)),
+    (
+      "Cost to own for {years_kept.with_noun("year", "years")}",
+      pounds_and_pence(appraisal.pence_to_own),
+    ),
+  ]
+}
+
+pub fn year_warning(appraisal: Appraisal) -> Text? {
+  if appraisal.days.all(day => cost_warning(day.verdict) is none) { return none }
+  "Both costs are low, since showers that are missed, lukewarm or weak use less."
+}
+
+fn day_summary(day: Day) -> Text {
+  "{kind_of_morning(day.row)}, {day.row.days.with_noun("day", "days")}: "
+    + "{out_of(day.verdict.happy, day.campers())} good showers, "
+    + "first lukewarm {lukewarm_time(day.verdict).lower_ascii()}, "
+    + "longest wait {minutes(day.verdict.longest_wait)}, day's cost {day_cost(day)}"
+}
+
 pub fn questions(built: Plan) -> List<Text> {
   var asked: List<Text> = [
     "Does the pipe really give {built.field.pipe_flow} litres a minute, and stand at 3 bar, while the farm is using water too?",
@@ -105,7 +137,14 @@ pub fn questions(built: Plan) -> List<Text> {
   asked
 }
 
-pub fn as_text(built: Plan, faults: [Fault], verdict: Outcome, charges: [Charge]) -> Text {
+pub fn as_text(
+  built: Plan,
+  faults: [Fault],
+  verdict: Outcome,
+  charges: [Charge],
+  appraisal: Appraisal,
+  years_kept: Years,
+) -> Text {
   var lines: List<Text> = ["SHOWER BLOCK", site_summary(built), morning_summary(verdict)]
   if not faults.is_empty() { lines.extend(["", "WHAT'S WRONG"]) }
   for fault in faults { lines.push("- {fault_warning(fault, built)}") }
@@ -122,6 +161,12 @@ pub fn as_text(built: Plan, faults: [Fault], verdict: Outcome, charges: [Charge]
 
   lines.push("Total: {pounds_and_pence(total_pence(charges))}")
   if cost_warning(verdict) is some(warning) { lines.push(warning) }
+
+  lines.extend(["", "MY YEAR"])
+  for day in appraisal.days { lines.push("- {day_summary(day)}") }
+  for (label, figure) in year_totals(appraisal, years_kept) { lines.push("{label}: {figure}") }
+  if year_warning(appraisal) is some(warning) { lines.push(warning) }
+
   lines.extend(["", "TO ASK"])
   for question in questions(built) { lines.push("- {question}") }
 

@@ -1,6 +1,7 @@
 // The farmer's choices as they stand, and all that follows from them.
 import storage
 import extra/undo
+import ./rules/appraisal { appraise }
 import ./rules/choices { Choices, Field, PipeFlow, Shed, Tariff }
 import ./rules/clock { last_tick }
 import ./rules/faults { find_faults }
@@ -30,12 +31,14 @@ pub live is_linked = @designs.linked is not none
 pub live shed = @chosen.shed
 pub live field = @chosen.field
 pub live tariff = @chosen.tariff
+pub live year = @chosen.year
 
 pub live built = Plan(@shed, @field)
 pub live faults = find_faults(@shed, @field)
 pub live moments = record(@built)
 pub live verdict = outcome(@moments[last_tick])
 pub live charges = daily_charges(@moments[last_tick], @tariff)
+pub live appraisal = appraise(@chosen)
 
 pub live can_undo = @history.can_undo()
 pub live can_redo = @history.can_redo()

@@ -1,8 +1,9 @@
 // How amounts are written on the page.
 import ./rules/campers { Wait }
-import ./rules/clock { ticks_a_minute }
+import ./rules/clock { ticks_a_minute, time_of_day }
 import ./rules/outcome { Outcome }
 import ./rules/plan { volts }
+import ./rules/year { Row }
 
 pub fn pounds(amount: Int) -> Text { "£{amount.with_commas()}" }
 
@@ -19,6 +20,16 @@ pub fn degrees(tenths: Int) -> Text { "{tenths / 10} °C" }
 pub fn minutes(wait: Wait) -> Text {
   so_far = "{wait.ticks.ceil_div(ticks_a_minute)} min"
   if wait.is_over { so_far } else { "at least {so_far}" }
+}
+
+pub fn out_of(part: Int, whole: Int) -> Text { "{part.with_commas()} of {whole.with_commas()}" }
+
+pub fn lukewarm_time(verdict: Outcome) -> Text {
+  verdict.first_lukewarm.map(first => time_of_day(first.tick)) else "Never"
+}
+
+pub fn kind_of_morning(row: Row) -> Text {
+  "{row.season.label}, {row.party} a pitch, {row.pace.label}"
 }
 
 pub fn headline(verdict: Outcome) -> Text {

@@ -38,5 +38,11 @@ pub view Assumptions() {
       "of the morning, so a large share may bill more heat than a small heater could make. Standing "
       "charges, waste water and an LPG heater's own electricity are left out."
     </dd>
+    <dt>"The year"</dt>
+    <dd>
+      "Each row's day is counted to the penny, once for each of its days. Days that aren't listed cost "
+      "nothing, and prices never rise. The cost to own is the equipment, plus the year's running cost for "
+      "each year that you keep the shed."
+    </dd>
   </dl>
 }

@@ -23,4 +23,5 @@ li { margin-block: 0.2rem }
 @media print {
   button { display: none }
   .halves { grid-template-columns: 1fr 1fr }
+  #sheet-year { break-inside: avoid }
 }

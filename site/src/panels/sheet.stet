@@ -9,12 +9,16 @@ import ../rules/choices { Rate, Tariff }
 import ../rules/entries { allowed_rate, allowed_percent, read_rate, read_percent }
 import ../rules/running_cost { total_pence }
 import ../rules/shopping { equipment_list, total_price }
-import ../words { pounds, pounds_and_pence }
+import ../words { kind_of_morning, pounds, pounds_and_pence }
+import ./year_figures { DayFigure, YearTotals, figure_columns, year_lines }
 
 const evening_label = "Evening, % of morning"
 
 fn download() {
-  text = briefing.as_text(design.built, design.faults, design.verdict, design.charges)
+  text = briefing.as_text(
+    design.built, design.faults, design.verdict, design.charges, design.appraisal,
+    design.year.years_kept,
+  )
   Files.download(File([text], "shower-block.txt"))
 }
 
@@ -32,6 +36,7 @@ pub view Sheet() {
       <Equipment/>
       <RunningCost/>
     </div>
+    <WholeYear/>
     <div>
       <h3>"Things to ask"</h3>
       <ul id="questions">
@@ -103,6 +108,28 @@ view RunningCost() {
     </p>
     if briefing.cost_warning(design.verdict) is some(warning) { <p class="caveat">{warning}</p> }
     <Rates/>
+  </div>
+}
+
+view WholeYear() {
+  live columns = [
+    column("morning", "Morning", cell_class: "wrap", has_data: false),
+    column("days", "Days", numeric: true, has_data: false),
+  ] + figure_columns()
+  live lines = data_table.table(year_lines(), line => "{line.at}", @columns)
+
+  <div id="sheet-year">
+    <h3>"My year"</h3>
+    <data_table.Table table={@lines} label="My year, for the plumber">
+      view cell(line, field) {
+        match field {
+          "morning" => "{kind_of_morning(line.day.row)}"
+          "days" => "{line.day.row.days}"
+          else => <DayFigure day={line.day} field={field}/>
+        }
+      }
+    </data_table.Table>
+    <YearTotals/>
   </div>
 }
 

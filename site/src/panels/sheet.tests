@@ -80,6 +80,15 @@ test "the download has the whole sheet" {
     Lights and fan, 0.9 kWh: £0.24
     Total: £3.34
 
+    MY YEAR
+    - Easter, 3 a pitch, Busy, 20 days: 4 of 15 good showers, first lukewarm 8:46, longest wait 57 min, day's cost £9.40 (low)
+    - August, 4 a pitch, Busy, 60 days: 4 of 20 good showers, first lukewarm 9:21, longest wait at least 94 min, day's cost £9.40 (low)
+    - October, 2 a pitch, Lazy, 20 days: 10 of 10 good showers, first lukewarm never, longest wait 4 min, day's cost £6.70
+    Good showers in the year: 520 of 1,700
+    The year's running cost: £886.00
+    Cost to own for 5 years: £5,765.00
+    Both costs are low, since showers that are missed, lukewarm or weak use less.
+
     TO ASK
     - Does the pipe really give 14 litres a minute, and stand at 3 bar, while the farm is using water too?
     - Will an electrician pass a 13.0 A heater over this length of cable?
@@ -275,4 +284,37 @@ test "the fullest site can be charged at the highest rates" {
   for box in [electricity_box, lpg_box, water_box] { enter(tab, box, "9999") }
   enter(tab, evening_box, "200")
   expect costs(tab).size == 6 and costs(tab)[4] == "£89.99"
+}
+
+test "the sheet has her year on the page, in the download and in print" {
+  tab = open_tab("/")
+  expect both_sheets(tab)[1].contains("""
+    MY YEAR
+    - Easter, 3 a pitch, Busy, 20 days: 4 of 15 good showers, first lukewarm 7:57, longest wait 6 min, day's cost £9.71 (low)
+    - August, 4 a pitch, Busy, 60 days: 6 of 20 good showers, first lukewarm 7:59, longest wait 21 min, day's cost £9.95 (low)
+    - October, 2 a pitch, Lazy, 20 days: 6 of 10 good showers, first lukewarm 8:18, longest wait 0 min, day's cost £9.02 (low)
+    Good showers in the year: 560 of 1,700
+    The year's running cost: £971.60
+    Cost to own for 5 years: £6,778.00
+    Both costs are low, since
+    """)
+
+  tab.set_printing(each(false, true))
+  expect tab.texts(css("#sheet-year td")) == [
+    "Easter, 3 a pitch, Busy", "20", "4 of 15", "7:57", "6 min", "£9.71 (low)",
+    "August, 4 a pitch, Busy", "60", "6 of 20", "7:59", "21 min", "£9.95 (low)",
+    "October, 2 a pitch, Lazy", "20", "6 of 10", "8:18", "0 min", "£9.02 (low)",
+  ]
+  expect tab.texts(css("#sheet-year dt")).last() == "Cost to own for 5 years"
+  expect tab.texts(css("#sheet-year dd")) == ["560 of 1,700", "£971.60", "£6,778.00"]
+  expect tab.has_text(css("#sheet-year"), "Both costs are low")
+}
+
+// The long waits let campers down, but they all get their hot water in the end.
+test "a year whose showers are all hot and strong isn't marked as low" {
+  shed = `"shed":{"head":"eco","heater":"gas_boiler","hot_tank":"huge","sink":"no_sink"}`
+  for sheet in both_sheets(open_tab("/?design=\{{shed}}")) {
+    expect sheet.contains("of 1,700") and not sheet.contains("1,700 of 1,700")
+    expect not sheet.contains("(low)") and not sheet.contains("Both costs are low")
+  }
 }

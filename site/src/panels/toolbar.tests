@@ -251,3 +251,24 @@ test "a design with rates in whole pence opens at those rates, wherever it was k
   expect tab.value("Water, pence a m³") == "210" and tab.value("Evening, % of morning") == "50"
   expect tab.texts(css("#running-cost .total strong")) == ["£10.72"]
 }
+
+// This is how a design was saved and linked before it had a year.
+const with_no_year =
+  `{"shed":{"cubicles":2,"head":"standard","timer":"untimed","heater":"immersion_3",`
+    + `"hot_tank":"medium","cold_tank":"no_tank","sink":"single"},`
+    + `"field":{"pipe_flow":14,"cable":"amps_63","hookups":5,"hookup":"amps_6","party":4,`
+    + `"season":"summer","pace":"busy"},`
+    + `"tariff":{"stet_version":2,"electricity":24.50,"lpg":15.00,"water":210.00,"evening":50}}`
+
+test "a design from before there were years opens with the starting one, wherever it was kept" {
+  tab = open_tab("/")
+  match each("own", "link", "open link") {
+    "own" => tab.store(:local, "shower-block", with_no_year)
+    "link" => tab.visit("/?design={with_no_year}")
+    else => tab.store(:session, "shower-block-link", with_no_year)
+  }
+
+  tab.reload()
+  expect tab.texts(css("#running-cost .total strong")) == ["£9.31"]
+  expect tab.texts(css("#sheet-year dd")) == ["560 of 1,700", "£906.20", "£6,451.00"]
+}
