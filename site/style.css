@@ -166,6 +166,7 @@ html, body { background: var(--paper) }
 .picture .zoomable-buttons [aria-disabled=true], .gist { display: none }
 .panel tr:not(:hover) { --row-background: var(--card) }
 .panel td.wrap { min-width: 6rem }
+#sheet-year :is(th, th *, td) { white-space: normal }
 .results h2 { margin: 0 }
 details.panel { margin: 0; padding: 0.25rem 1.1rem }
 details.panel[open] { padding-bottom: 1rem }

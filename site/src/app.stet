@@ -15,6 +15,7 @@ import ./panels/timeline { Timeline }
 import ./panels/toolbar { LinkNotice, Toolbar }
 import ./panels/transport { Transport }
 import ./panels/verdict { Verdict }
+import ./panels/year_form { YearForm }
 import ./playback
 import ./scene/scene { Scene }
 import ./words { headline }
@@ -43,6 +44,7 @@ view Page() {
         <Timeline/>
       </section>
       <Suggestions/>
+      <YearForm/>
       <Tallies/>
       <Sheet/>
       <Fold name="register" title="Each camper's morning"><Register/></Fold>

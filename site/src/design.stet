@@ -9,6 +9,7 @@ import ./rules/morning { record }
 import ./rules/outcome { outcome }
 import ./rules/plan { Plan }
 import ./rules/running_cost { daily_charges }
+import ./rules/year { Year }
 
 // A link's design is open beside her own. While it is, it's the one that's shown and changed.
 data Designs { own: Choices, linked: Choices? }
@@ -48,6 +49,8 @@ pub fn set_shed(next: Shed) { choose(Choices { ..@chosen, shed: next }) }
 pub fn set_field(next: Field) { choose(Choices { ..@chosen, field: next }) }
 
 pub fn set_tariff(next: Tariff) { choose(Choices { ..@chosen, tariff: next }) }
+
+pub fn set_year(next: Year) { choose(Choices { ..@chosen, year: next }) }
 
 pub fn choose(next: Choices) { step_to(@designs.showing(next)) }
 

@@ -1,4 +1,4 @@
-import test_tabs { BrowserTab, open_tab }
+import test_tabs { BrowserTab, css, open_tab }
 
 // A morning that's small enough to work out by hand. Five campers rush for one cubicle, at 6 litres
 // a minute, and there's no sink.
@@ -33,4 +33,20 @@ pub fn open_weak_morning() -> BrowserTab {
   for choice in ["Cubicles: 2", "Shower heads: Drench", "Hot tank: 500 L"] { tab.click(choice) }
 
   tab
+}
+
+// The good showers in the year, its running cost and the cost to own.
+pub fn year_totals(tab: BrowserTab) -> List<Text> { tab.texts(css("#year dd")) }
+
+// Types in a box, and presses Enter.
+pub fn enter(tab: BrowserTab, box: Str, typed: Str) {
+  tab.type(box, typed)
+  tab.press("enter")
+}
+
+pub fn add_bank_holiday(tab: BrowserTab) {
+  tab.click("Add a row")
+  tab.type("People on each pitch, row 4", "5 a pitch")
+  tab.type("Pace, row 4", "Rush")
+  enter(tab, "Days, row 4", "3")
 }

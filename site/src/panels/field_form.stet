@@ -1,12 +1,11 @@
 // What the farm can supply, and who's staying.
 import ../design
-import ../rules/choices { Cable, Field, Hookup, Hookups, Pace, Party, Season, pitches }
+import ../rules/choices { Cable, Field, Hookup, Hookups, Pace, Party, Season, party_sizes, pitches }
 import ../rules/clock { ticks_a_minute, time_of_day }
 import ./heaters { CableMeter }
 import ./picker { Option, Picker }
 
 const hookup_counts: List<Hookups> = [0, 1, 2, 3, 4, 5]
-const party_sizes: List<Party> = [1, 2, 3, 4, 5, 6]
 
 pub view FieldForm() {
   <Supply/>

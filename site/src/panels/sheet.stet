@@ -2,7 +2,6 @@
 import browser
 import icons { Icon }
 import extra/data_table { column }
-import widgets/toasts
 import ../briefing
 import ../design
 import ../rules/choices { Rate, Tariff }
@@ -10,6 +9,7 @@ import ../rules/entries { allowed_rate, allowed_percent, read_rate, read_percent
 import ../rules/running_cost { total_pence }
 import ../rules/shopping { equipment_list, total_price }
 import ../words { kind_of_morning, pounds, pounds_and_pence }
+import ./refusal { refuse }
 import ./year_figures { DayFigure, YearTotals, figure_columns, year_lines }
 
 const evening_label = "Evening, % of morning"
@@ -184,8 +184,4 @@ view EveningShare() {
     {evening_label}
     <input inputmode="numeric" value="{design.tariff.evening}" on.change={enter(value)}/>
   </label>
-}
-
-fn refuse(label: Str, allowed: Str) {
-  toasts.show("{label}: {allowed}", kind: :error, duration: 10s)
 }

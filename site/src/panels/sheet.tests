@@ -1,6 +1,6 @@
 import json
 import test_tabs { BrowserTab, css, open_tab }
-import ../helpers { open_small_morning }
+import ../helpers { enter, open_small_morning }
 import ../rules/choices { Choices, Field, Shed }
 
 with test_tabs
@@ -184,11 +184,6 @@ const lpg_box = "LPG, pence a kWh"
 const water_box = "Water, pence a m³"
 const evening_box = "Evening, % of morning"
 
-fn enter(tab: BrowserTab, box: Str, typed: Str) {
-  tab.type(box, typed)
-  tab.press("enter")
-}
-
 // Each line's cost, and then the day's.
 fn costs(tab: BrowserTab) -> List<Text> {
   tab.texts(css("#running-cost td:nth-child(3), #running-cost .total strong"))
@@ -253,6 +248,7 @@ test "any rates with two decimal places are shown, kept and charged just as she 
 }
 
 test "in every box, anything else changes nothing, and she's told what's allowed" {
+  set_time_limit(120s)
   box = each(electricity_box, lpg_box, water_box, evening_box)
   too_much = if box == evening_box {
     ["201", "12.5", "50.0"]

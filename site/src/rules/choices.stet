@@ -11,6 +11,7 @@ pub type Hookups = Int where 0 <= it <= pitches
 pub type Party = Int where 1 <= it <= 6
 
 pub const cubicle_counts: List<Cubicles> = [1, 2, 3, 4]
+pub const party_sizes: List<Party> = [1, 2, 3, 4, 5, 6]
 
 // This is the litres a minute that the pipe gives with its end wide open.
 pub type PipeFlow = Int where 4 <= it <= 30

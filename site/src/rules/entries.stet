@@ -1,8 +1,10 @@
-// Reads what she types in the boxes under the running cost. Nothing is rounded to make it fit.
+// Reads what she types in the boxes for her rates and her year. Nothing is rounded to make it fit.
 import ./choices { Hundredths, Percent, Rate }
+import ./year { Days, Years }
 
 pub const allowed_rate = "Give 0 to 9999 pence, with up to two decimal places."
 pub const allowed_percent = "Give a whole number from 0 to 200."
+pub const allowed_years = "Give a whole number from 1 to 20."
 
 pub fn read_rate(typed: Str) -> Rate? {
   number = without_thousands_comma(typed.trim())
@@ -12,6 +14,10 @@ pub fn read_rate(typed: Str) -> Rate? {
 }
 
 pub fn read_percent(typed: Str) -> Percent? { Percent.of(try typed.trim().to_int()) }
+
+pub fn read_days(typed: Str) -> Days? { Days.of(try typed.trim().to_int()) }
+
+pub fn read_years(typed: Str) -> Years? { Years.of(try typed.trim().to_int()) }
 
 // No rate is long enough to have more than one.
 fn without_thousands_comma(number: Str) -> Text {
