@@ -27,12 +27,27 @@ spec fn fits_whole(shed: Shed, field: Field) -> Bool {
 pub fn Search.new(current: Shed, field: Field) -> Search {
   claim result.field == field and result.best is none
 
-  sheds = sheds_like(current)
-    .filter(shed => allows_tank(shed.cold_tank, field) and Plan(shed, field).heater is not none)
+  sheds = sheds_to_try(current, field)
   Search {
     field,
     dearest_first: sheds.sorted_by(shed => total_price(Plan(shed, field))).reversed(),
   }
+}
+
+// Both searches choose among these.
+pub fn sheds_to_try(current: Shed, field: Field) -> List<Shed> {
+  claim every shed: Shed { result.has(shed) == could_choose(shed, current, field) }
+
+  sheds_like(current)
+    .filter(shed => allows_tank(shed.cold_tank, field) and Plan(shed, field).heater is not none)
+}
+
+// An instant heater is built with no hot tank, so there the one that she asked for is left alone.
+pub spec fn could_choose(shed: Shed, current: Shed, field: Field) -> Bool {
+  fits_whole(shed, field)
+    and shed.timer == current.timer
+    and shed.sink == current.sink
+    and (not shed.heater.is_instant() or shed.hot_tank == current.hot_tank)
 }
 
 fn sheds_like(shed: Shed) -> List<Shed> {
