@@ -4,9 +4,12 @@ import ./design
 import ./rules/advice { Tip, changes, weigh }
 import ./rules/choices { Field, Shed }
 import ./rules/search { Finding, Search }
+import ./rules/year_search { YearFinding, YearSearch }
+import ./words { kind_of_morning, out_of }
 
 const most_tips = 3
-const sheds_between_frames = 15
+const mornings_between_frames = 15
+const no_heater_fits = "No heater fits this cable, so there's nothing to try."
 
 pub var best: List<Tip> = []
 var tried_for: (Shed, Field)? = none
@@ -41,7 +44,7 @@ pub action find_cheapest() {
   began_with = copy @asked
   var search = Search(design.shed, design.field)
   while not search.is_over() {
-    for _ in 0..sheds_between_frames { search.try_next() }
+    for _ in 0..mornings_between_frames { search.try_next() }
     await sleep(1ms)
 
     // She has chosen something else meanwhile, which the search mustn't undo.
@@ -53,10 +56,45 @@ pub action find_cheapest() {
 }
 
 fn announcement(finding: Finding?) -> Text {
-  found = finding else return "No heater fits this cable, so there's nothing to try."
+  found = finding else return no_heater_fits
   if found.verdict.is_perfect() {
     "This is the cheapest shed to buy that pleases everyone, with your timers and sink."
   } else {
     "No shed pleases everyone with this field, timers and sink. This one comes closest."
+  }
+}
+
+pub action find_best_for_year() {
+  skip if running
+
+  var search = YearSearch(design.chosen)
+  sheds_between_frames = mornings_between_frames / design.year.rows.size
+  while not search.is_over() {
+    for _ in 0..sheds_between_frames { search.try_next() }
+    await sleep(1ms)
+
+    // Even a rate can change which shed is best.
+    if design.chosen != search.design {
+      return toasts.show("The design has changed, so the search for your year has stopped.")
+    }
+  }
+
+  toasts.show(year_announcement(search.best), duration: 15s)
+  if search.best is some(found) { design.set_shed(found.shed) }
+}
+
+fn year_announcement(finding: YearFinding?) -> Text {
+  found = finding else return no_heater_fits
+  var shortfalls = List<Text>()
+  for day in found.appraisal.days {
+    if not day.falls_short() { continue }
+    good_showers = out_of(day.verdict.happy, day.campers())
+    shortfalls.push("{kind_of_morning(day.row)} ({good_showers})")
+  }
+
+  if shortfalls.is_empty() {
+    "This shed pleases everyone all year, and is the cheapest to own that does, with your timers and sink."
+  } else {
+    "No shed pleases everyone all year, with this field, timers and sink. This one comes closest, and falls short on {shortfalls.join("; ")}."
   }
 }

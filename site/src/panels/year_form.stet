@@ -5,6 +5,7 @@ import ../design
 import ../rules/choices { Pace, Season, party_sizes }
 import ../rules/entries { allowed_years, read_days, read_years }
 import ../rules/year { Row, Year, most_days, most_rows }
+import ../tips
 import ./refusal { refuse }
 import ./year_figures { DayFigure, YearTotals, figure_columns, year_lines }
 
@@ -47,6 +48,17 @@ pub view YearForm() {
   <section class="panel year screen-only" id="year" tabindex="-1">
     <header>
       <h2>"My year"</h2>
+      <button
+        class="small"
+        disabled={tips.find_best_for_year.running}
+        on.click={tips.find_best_for_year()}
+      >
+        if tips.find_best_for_year.running {
+          <span class="spinner"></span> "Trying every shed…"
+        } else {
+          <Icon name={icons.sparkles}/> "Find the best for my year"
+        }
+      </button>
     </header>
     <YearRows/>
     <div class="under-rows">
