@@ -42,35 +42,40 @@ pub fn sheds_to_try(current: Shed, field: Field) -> List<Shed> {
     .filter(shed => allows_tank(shed.cold_tank, field) and Plan(shed, field).heater is not none)
 }
 
-// An instant heater is built with no hot tank, so there the one that she asked for is left alone.
 pub spec fn could_choose(shed: Shed, current: Shed, field: Field) -> Bool {
-  fits_whole(shed, field)
-    and shed.timer == current.timer
+  fits_whole(shed, field) and is_like(shed, current)
+}
+
+// An instant heater is built with no hot tank, so there the one that she asked for is left alone.
+spec fn is_like(shed: Shed, current: Shed) -> Bool {
+  shed.timer == current.timer
     and shed.sink == current.sink
     and (not shed.heater.is_instant() or shed.hot_tank == current.hot_tank)
 }
 
 fn sheds_like(shed: Shed) -> List<Shed> {
-  var sheds = List<Shed>()
-  for heater in Heater.all {
-    for hot_tank in HotTank.all {
-      if heater.is_instant() and hot_tank != shed.hot_tank { continue }
-      for cold_tank in ColdTank.all {
-        for cubicles in cubicle_counts {
-          sheds.append(Head.all.map(head => Shed {
-            ..shed,
-            cubicles,
-            head,
-            heater,
-            hot_tank,
-            cold_tank,
-          }))
-        }
-      }
-    }
+  claim every other: Shed { result.has(other) == is_like(other, shed) }
+
+  Heater.all.flat_map(
+    heater => HotTank.all
+      .filter(hot_tank => not heater.is_instant() or hot_tank == shed.hot_tank)
+      .flat_map(hot_tank => sheds_with_heat(Shed { ..shed, heater, hot_tank }))
+  )
+}
+
+fn sheds_with_heat(shed: Shed) -> List<Shed> {
+  claim every other: Shed {
+    result.has(other)
+      == (other
+        == Shed { ..shed, cubicles: other.cubicles, head: other.head, cold_tank: other.cold_tank })
   }
 
-  sheds
+  ColdTank.all.flat_map(cold_tank => cubicle_counts.flat_map(cubicles => Head.all.map(head => Shed {
+    ..shed,
+    cubicles,
+    head,
+    cold_tank,
+  })))
 }
 
 pub fn Search.is_over(self) -> Bool {
