@@ -86,8 +86,23 @@ pub fn Morning.is_over(self) -> Bool { @tick >= last_tick }
 pub fn run_to_ten(plan: Plan) -> Morning {
   claim result.tick == last_tick and identical(result.plan, plan)
 
+  // It ends just where the morning that's drawn on the page does.
+  claim if record(plan) returns moments { identical(result, moments[last_tick]) }
+
   var morning = Morning(plan)
-  while not morning.is_over() { morning.advance() }
+  while not morning.is_over() {
+    invariant 0 <= morning.tick <= last_tick
+    invariant if record(plan) returns moments { identical(morning, moments[morning.tick]) }
+
+    morning.advance()
+  }
+
+  morning
+}
+
+// A claim can't call a method that edits.
+fn advanced(take morning: Morning) -> Morning {
+  morning.advance()
   morning
 }
 
@@ -96,6 +111,8 @@ pub fn record(plan: Plan) -> List<Morning> {
   claim result.size == last_tick + 1
   claim every tick, moment in result { moment.tick == tick and identical(moment.plan, plan) }
   claim has_noted_each_first_lukewarm(result[last_tick], result)
+  claim identical(result[0], Morning(plan))
+  claim every tick in 0..last_tick { identical(result[tick + 1], advanced(result[tick])) }
 
   var morning = Morning(plan)
   var moments: List<Morning> = [morning]
@@ -103,6 +120,9 @@ pub fn record(plan: Plan) -> List<Morning> {
     invariant moments.size == morning.tick + 1 and morning.tick <= last_tick
     invariant identical(moments[morning.tick], morning)
     invariant has_noted_each_first_lukewarm(morning, moments)
+    invariant every tick in 0..morning.tick {
+      identical(moments[tick + 1], advanced(moments[tick]))
+    }
 
     morning.advance()
     moments.push(morning)

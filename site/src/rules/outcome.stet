@@ -1,7 +1,8 @@
 // How a morning went, as the campers would tell it.
 import ./campers { Camper, Headcount, Wait, cold_below, lukewarm_below, weak_below }
+import ./clock { last_tick }
 import ./equipment { Timer }
-import ./morning { Morning, run_to_ten }
+import ./morning { Morning, record, run_to_ten }
 import ./plan { Plan }
 
 // `weight` is how much a complaint counts when two sheds are compared.
@@ -100,7 +101,12 @@ pub fn outcome(end: Morning) -> Outcome {
   }
 }
 
-pub fn try_out(plan: Plan) -> Outcome { outcome(run_to_ten(plan)) }
+pub fn try_out(plan: Plan) -> Outcome {
+  // It's the verdict that the page would give for that shed.
+  claim if record(plan) returns moments { result == outcome(moments[last_tick]) }
+
+  outcome(run_to_ten(plan))
+}
 
 fn first_lukewarm(campers: [Camper]) -> Lukewarm? {
   tick = try campers.filter_map(camper => camper.shower?.lukewarm_at).min()

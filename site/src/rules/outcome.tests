@@ -1,7 +1,5 @@
 import ./campers { Shower }
 import ./choices { Field, Shed }
-import ./clock { last_tick }
-import ./morning { record }
 
 // This is Bethan, who likes seven minutes.
 fn after_shower(coldest: Int, lowest_pressure: Int, waited: Int = 0) -> Camper {
