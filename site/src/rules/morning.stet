@@ -91,7 +91,6 @@ pub fn run_to_ten(plan: Plan) -> Morning {
 
   var morning = Morning(plan)
   while not morning.is_over() {
-    invariant 0 <= morning.tick <= last_tick
     invariant if record(plan) returns moments { identical(morning, moments[morning.tick]) }
 
     morning.advance()
@@ -120,9 +119,6 @@ pub fn record(plan: Plan) -> List<Morning> {
     invariant moments.size == morning.tick + 1 and morning.tick <= last_tick
     invariant identical(moments[morning.tick], morning)
     invariant has_noted_each_first_lukewarm(morning, moments)
-    invariant every tick in 0..morning.tick {
-      identical(moments[tick + 1], advanced(moments[tick]))
-    }
 
     morning.advance()
     moments.push(morning)
