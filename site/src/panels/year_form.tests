@@ -2,6 +2,7 @@ import json
 import test_tabs { BrowserTab, css, open_tab, wait }
 import ../helpers { add_bank_holiday, enter, year_totals }
 import ../rules/choices { Choices }
+import ../words { pounds_and_pence }
 
 with test_tabs
 
@@ -187,4 +188,18 @@ test "at any width, nothing in the year has to be scrolled sideways" {
       }
     }
   }
+}
+
+test "the fullest year can be kept for the longest, at the highest rates" {
+  rows = [60, 60, 60, 60, 60, 65].map(
+    days => json.fill(`{"season":"easter","party":6,"pace":"rush","days":?}`, days)
+  )
+  year = `"year":{"years_kept":20,"rows":[` + rows.join(",") + "]}"
+  tariff = `"tariff":{"electricity":9999,"lpg":9999,"water":9999,"evening":200}`
+  tab = open_tab("/?design=\{{year},{tariff}}")
+  day = figures(tab, 6)[3].replace("£", "").replace(",", "").replace(".", "").cut(' ').0
+  pence = day.to_int() else panic("the day has no cost")
+  expect pence > 100_000 and year_totals(tab)[0].ends_with(" of 10,950")
+  expect year_totals(tab)[1..]
+    == [pounds_and_pence(365 * pence), pounds_and_pence(192_000 + 20 * 365 * pence)]
 }
