@@ -49,6 +49,8 @@ compared with a real shed. "How it's worked out", at the foot of the page, gives
 - The evening is a share of the morning, and isn't simulated. So a large share may bill more heat than
   a small heater could make.
 - An LPG heater's own 80 or 120 W counts against the cable, but isn't in the cost.
+- The year's search runs every row through every shed. On a desktop that takes about 3 seconds for the
+  starting year, and 10 for six rows of the fullest site.
 - Undo doesn't outlast a reload, so "Start again" and then a reload loses the design.
 - The keyboard doesn't reach the names in the drawing. Only hovering says who a figure is.
 
@@ -100,11 +102,24 @@ are the brief's.
   does, is only tested. (outcome.stet)
 - **Both queues are first come, first served.** No two share a cubicle or a bowl, and nobody queues
   while one stands empty. (queues.stet, morning.stet)
+- **Each row of your year has the verdict and the day's cost of that morning alone,** with your shed,
+  supply and rates. A morning that's tried out, for a row, a suggestion or a search, ends exactly as
+  the one that's drawn does. (appraisal.stet, outcome.stet, morning.stet)
+- **The year's totals count every listed day exactly once.** The cost to own is the equipment once,
+  plus that many years of running. The good showers are never more than one for each camper each day,
+  and are fewer just when some row falls short. Marking the costs as low is only tested.
+  (appraisal.stet)
+- **Nothing in the year's best shed is ruled out, and no shed does better** by the order under "Your
+  year". That's among all the sheds that fit the cable and have your timers and sink, and one is found
+  unless there are none. The weights of the complaints are taken as given. Stopping the search, and
+  putting its answer in words, are only tested. (year_search.stet, search.stet)
+- **Adding, changing or removing a row leaves the rest of the year alone,** and is refused just when it
+  would break the limits on rows or days. Reading what you type is only tested. (year.stet)
 
 The proofs stop at the edge of rules/. They take the watts, litres and prices in equipment.stet and
-choices.stet as given. They don't rule out a panic. That one step never draws more than a layer of
-the hot tank is checked at run time, though a layer of every tank is proved to hold what all the
-outlets are rated to draw.
+choices.stet as given. They don't rule out a panic, and say nothing of a morning that has one. That
+one step never draws more than a layer of the hot tank is checked at run time, though a layer of every
+tank is proved to hold what all the outlets are rated to draw.
 
 The rest is only tested, mostly against answers that were worked out by hand.
 
@@ -114,13 +129,12 @@ The rest is only tested, mostly against answers that were worked out by hand.
 - How the cold climbs through the hot tank, and so just when its top cools.
 - The rest of the verdict, the power that the pump and the lights use in a day, the day's total cost,
   and the warning that it's low when showers are missed, lukewarm or weak.
-- That the suggestions are the best ones, that the search's shed is the cheapest, and that a shed
-  which they try out gets the same verdict as it does on the page.
+- That the suggestions are the best ones, and that "Find the cheapest that works" finds the cheapest.
 - That the page shows the right figures, charts and drawing, and saving, Undo and links. The page
   does know which heater and cold tank were asked for, so as to say why they're gone. Tests rule out
   each heater in turn, and a cold tank, and read back the verdict, the drawing and the lists.
 
-The printout's layout and the dark colours were only checked by eye.
+The dark colours were only checked by eye, and so was the printout's layout, but for the chart's label.
 
 ## Where the brief was silent
 
@@ -136,6 +150,9 @@ The printout's layout and the dark colours were only checked by eye.
   leaked heat and the lights.
 - A rate is from 0 to 9999 pence with up to two decimal places, and the evening's share is a whole
   number from 0 to 200. Anything else is put back as it was, with a message that says what's allowed.
+- "Add a row" and a row's remove button can always be pressed, and say why if they're refused.
+- If sheds tie on all four of the year's measures, the search takes any one of them.
+- If both searches run at once, the first to change the shed stops the other.
 
 ## The code
 
@@ -144,10 +161,12 @@ It's all in site/src.
 | Where | What |
 |-|-|
 | rules/ | The model and its claims, with no page in them. Start at morning.stet. |
-| design.stet, playback.stet, tips.stet | The state: her choices, the clock and the suggestions. |
+| design.stet, playback.stet, tips.stet | The state: her choices, the clock, the suggestions and the searches. |
 | scene/ | The drawing, in SVG. |
-| panels/ | The forms, the charts and the plumber's sheet. |
+| panels/ | The forms, the charts, her year and the plumber's sheet. |
 
 The page uses Stet's look, data tables, zoomable, undo, tabs, toasts and icons. It leaves out
 widgets/range_slider, since each slider here has one thumb, and widgets/dialog, since "Start again"
-can be undone and so needn't ask. It has too few commands to need widgets/shortcuts.
+can be undone and so needn't ask. It has too few commands to need widgets/shortcuts. The year's
+rows are a data table with plain fields in it, and not its grid, whose cell cursor is made for a keyboard
+and long lists.
