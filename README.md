@@ -14,7 +14,7 @@ It's written in Stet, whose pages are experimental. It has only been tried in Ch
 ## Using it
 
 1. Under **The field**, give your pipe, your cable, the hookups and who's staying.
-2. Under **The shed**, pick cubicles, heads, timers, a heater, tanks and a sink.
+2. Under **The shed**, pick cubicles, heads, timers, a heater, tanks, a sink and a room heater.
 3. **Play the morning**, or drag along the charts. Until you do, the drawing shows the first lukewarm
    shower, or if there's none, the lowest pressure.
 4. Take one of the suggested changes, or have it find the cheapest shed that pleases everyone.
@@ -33,12 +33,29 @@ yours if you choose to keep it. Designs that were saved or linked by an earlier 
 - Each row's figures are what the page gives for that morning alone. A row falls short if any camper
   misses a good shower.
 - The totals count every listed day once, at its cost in whole pence. The cost to own is the equipment
-  plus the years of running. Both costs are marked as low if any row's day is.
+  plus the years of running. Both costs are marked as understated if any row's day is.
 - "Find the best for my year" chooses among the same sheds as "Find the cheapest that works". It takes
   the most good showers, then the least grumbling over all the days, then the lowest cost to own, and
   then the lowest price. Any change to the design stops it.
 - The year is saved, linked, undone and reset with the rest of the design. A design from before there
   were years opens with the starting one.
+
+## The room heater
+
+- There's none, or one of 1 kW at £45 or of 2 kW at £70, however many cubicles there are. It changes
+  nothing about the water or the campers. Elsewhere on this page, a plain "heater" is the water's.
+- It runs flat out from six until ten at Easter and in October, and is off in August. A day when it
+  runs pays for those four hours at your electricity rate, whatever the evening's share. Each row of
+  your year goes by its own season. In the drawing, it stops glowing at 10:00.
+- **It counts against the cable, and is ruled out if it would overload it,** as the brief asks of any
+  heater. That's so in August too, since one shed has to do for the whole year.
+- It's judged last, beside the pump and the heater that stay, so it never costs you your hot water. One
+  that's ruled out isn't bought, run or drawn. The page and the plumber's sheet say why, and it comes
+  back if the power does.
+- The suggestions and both searches never change your choice of it. No suggestion would get a fitted one
+  ruled out, and the searches only try sheds that leave it enough power. If the hookups and the lights
+  alone leave too little, they search as if you had none, and it stays remembered.
+- It's saved, linked, undone and reset with the rest of the design. An older design opens with none.
 
 ## Its limits
 
@@ -107,7 +124,7 @@ are the brief's.
   the one that's drawn does. (appraisal.stet, outcome.stet, morning.stet)
 - **The year's totals count every listed day exactly once.** The cost to own is the equipment once,
   plus that many years of running. The good showers are never more than one for each camper each day,
-  and are fewer just when some row falls short. Marking the costs as low is only tested.
+  and are fewer just when some row falls short. Marking the costs as understated is only tested.
   (appraisal.stet)
 - **Nothing in the year's best shed is ruled out, and no shed does better** by the order under "Your
   year". That's among all the sheds that fit the cable and have your timers and sink, and one is found
@@ -128,7 +145,7 @@ The rest is only tested, mostly against answers that were worked out by hand.
 - How much water each outlet gets, its pressure, and how fast the cold tank refills.
 - How the cold climbs through the hot tank, and so just when its top cools.
 - The rest of the verdict, the power that the pump and the lights use in a day, the day's total cost,
-  and the warning that it's low when showers are missed, lukewarm or weak.
+  and the warning that it's understated when showers are missed, lukewarm or weak.
 - That the suggestions are the best ones, and that "Find the cheapest that works" finds the cheapest.
 - That the page shows the right figures, charts and drawing, and saving, Undo and links. The page
   does know which heater and cold tank were asked for, so as to say why they're gone. Tests rule out
