@@ -61,20 +61,20 @@ pub fn amount_used(charge: Charge) -> Text {
 // A shed that fails its campers uses less, and shouldn't look like a bargain for it.
 pub fn cost_warning(verdict: Outcome) -> Text? {
   if verdict.count(:unserved) > 0 {
-    return "This is low, since it leaves out the showers that hadn't been had by ten."
+    return "This is understated, since it leaves out the showers that hadn't been had by ten."
   }
 
   if verdict.first_lukewarm is not none {
-    return "This is low, since some of the water never gets properly hot."
+    return "This is understated, since some of the water never gets properly hot."
   }
 
-  if verdict.count(:weak) > 0 { return "This is low, since the weak showers use less water." }
+  if verdict.count(:weak) > 0 { return "This is understated, since the weak showers use less water." }
 
   none
 }
 
 pub fn day_cost(day: Day) -> Text {
-  pounds_and_pence(day.pence) + (if cost_warning(day.verdict) is none { "" } else { " (low)" })
+  pounds_and_pence(day.pence) + (if cost_warning(day.verdict) is none { "" } else { " (understated)" })
 }
 
 // Each total's label, and then its figure.
@@ -91,7 +91,7 @@ pub fn year_totals(appraisal: Appraisal, years_kept: Years) -> List<(Text, Text)
 
 pub fn year_warning(appraisal: Appraisal) -> Text? {
   if appraisal.days.all(day => cost_warning(day.verdict) is none) { return none }
-  "Both costs are low, since showers that are missed, lukewarm or weak use less."
+  "Both costs are understated, since showers that are missed, lukewarm or weak use less."
 }
 
 fn day_summary(day: Day) -> Text {

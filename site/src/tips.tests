@@ -28,11 +28,11 @@ test "the best shed for her year pleases everyone, and is one step to undo" {
   expect tab.texts(css("#equipment .total strong")) == ["£5,500"]
   expect year_totals(tab) == ["1,700 of 1,700", "£579.80", "£8,399.00"]
   expect tab.has_text(css(".toast"), "This shed pleases everyone all year")
-  expect not tab.has_text(css("#year"), "are low") and tab.count(css("#year .danger")) == 0
+  expect not tab.has_text(css("#year"), "are understated") and tab.count(css("#year .danger")) == 0
 
   tab.click("Undo")
   expect tab.is_disabled("Start again") and tab.is_disabled("Undo")
-  expect tab.has_text(css("#year"), "are low")
+  expect tab.has_text(css("#year"), "are understated")
 }
 
 test "the year's search names the row that falls short, and no other" {

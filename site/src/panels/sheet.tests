@@ -51,7 +51,7 @@ test "a shed that runs cold isn't passed off as cheap" {
   expect tab.count(css(".caveat")) == 0
   tab.click("Heater: 7.2 kW instant")
   expect tab.texts(css(".caveat"))
-    == ["This is low, since some of the water never gets properly hot."]
+    == ["This is understated, since some of the water never gets properly hot."]
 }
 
 test "the download has the whole sheet" {
@@ -81,13 +81,13 @@ test "the download has the whole sheet" {
     Total: £3.34
 
     MY YEAR
-    - Easter, 3 a pitch, Busy, 20 days: 4 of 15 good showers, first lukewarm 8:46, longest wait 57 min, day's cost £9.40 (low)
-    - August, 4 a pitch, Busy, 60 days: 4 of 20 good showers, first lukewarm 9:21, longest wait at least 94 min, day's cost £9.40 (low)
+    - Easter, 3 a pitch, Busy, 20 days: 4 of 15 good showers, first lukewarm 8:46, longest wait 57 min, day's cost £9.40 (understated)
+    - August, 4 a pitch, Busy, 60 days: 4 of 20 good showers, first lukewarm 9:21, longest wait at least 94 min, day's cost £9.40 (understated)
     - October, 2 a pitch, Lazy, 20 days: 10 of 10 good showers, first lukewarm never, longest wait 4 min, day's cost £6.70
     Good showers in the year: 520 of 1,700
     The year's running cost: £886.00
     Cost to own for 5 years: £5,765.00
-    Both costs are low, since showers that are missed, lukewarm or weak use less.
+    Both costs are understated, since showers that are missed, lukewarm or weak use less.
 
     TO ASK
     - Does the pipe really give 14 litres a minute, and stand at 3 bar, while the farm is using water too?
@@ -101,7 +101,7 @@ test "the download has the whole sheet" {
 test "a shed that leaves campers unwashed isn't passed off as cheap" {
   tab = open_tab(`/?design={"shed":{"cubicles":1,"heater":"gas_instant"},"field":{"party":6}}`)
   expect tab.texts(css(".caveat"))
-    == ["This is low, since it leaves out the showers that hadn't been had by ten."]
+    == ["This is understated, since it leaves out the showers that hadn't been had by ten."]
 }
 
 // These heads would use 720 litres a day, and a 4 litre pipe gives them a third of what they want.
@@ -109,7 +109,8 @@ test "a shed whose showers only dribble isn't passed off as cheap" {
   shed = `"shed":{"head":"drench","hot_tank":"huge"}`
   tab = open_tab("/?design=\{{shed}," + `"field":{"pipe_flow":4,"party":1}}`)
   expect tab.texts(css(".verdict .badge")) == ["weak × 5"]
-  expect tab.texts(css(".caveat")) == ["This is low, since the weak showers use less water."]
+  expect tab.texts(css(".caveat"))
+    == ["This is understated, since the weak showers use less water."]
 }
 
 // The sheet on the page, which is also what's printed, and then the download.
@@ -286,31 +287,31 @@ test "the sheet has her year on the page, in the download and in print" {
   tab = open_tab("/")
   expect both_sheets(tab)[1].contains("""
     MY YEAR
-    - Easter, 3 a pitch, Busy, 20 days: 4 of 15 good showers, first lukewarm 7:57, longest wait 6 min, day's cost £9.71 (low)
-    - August, 4 a pitch, Busy, 60 days: 6 of 20 good showers, first lukewarm 7:59, longest wait 21 min, day's cost £9.95 (low)
-    - October, 2 a pitch, Lazy, 20 days: 6 of 10 good showers, first lukewarm 8:18, longest wait 0 min, day's cost £9.02 (low)
+    - Easter, 3 a pitch, Busy, 20 days: 4 of 15 good showers, first lukewarm 7:57, longest wait 6 min, day's cost £9.71 (understated)
+    - August, 4 a pitch, Busy, 60 days: 6 of 20 good showers, first lukewarm 7:59, longest wait 21 min, day's cost £9.95 (understated)
+    - October, 2 a pitch, Lazy, 20 days: 6 of 10 good showers, first lukewarm 8:18, longest wait 0 min, day's cost £9.02 (understated)
     Good showers in the year: 560 of 1,700
     The year's running cost: £971.60
     Cost to own for 5 years: £6,778.00
-    Both costs are low, since
+    Both costs are understated, since
     """)
 
   tab.set_printing(each(false, true))
   expect tab.texts(css("#sheet-year td")) == [
-    "Easter, 3 a pitch, Busy", "20", "4 of 15", "7:57", "6 min", "£9.71 (low)",
-    "August, 4 a pitch, Busy", "60", "6 of 20", "7:59", "21 min", "£9.95 (low)",
-    "October, 2 a pitch, Lazy", "20", "6 of 10", "8:18", "0 min", "£9.02 (low)",
+    "Easter, 3 a pitch, Busy", "20", "4 of 15", "7:57", "6 min", "£9.71 (understated)",
+    "August, 4 a pitch, Busy", "60", "6 of 20", "7:59", "21 min", "£9.95 (understated)",
+    "October, 2 a pitch, Lazy", "20", "6 of 10", "8:18", "0 min", "£9.02 (understated)",
   ]
   expect tab.texts(css("#sheet-year dt")).last() == "Cost to own for 5 years"
   expect tab.texts(css("#sheet-year dd")) == ["560 of 1,700", "£971.60", "£6,778.00"]
-  expect tab.has_text(css("#sheet-year"), "Both costs are low")
+  expect tab.has_text(css("#sheet-year"), "Both costs are understated")
 }
 
 // The long waits let campers down, but they all get their hot water in the end.
-test "a year whose showers are all hot and strong isn't marked as low" {
+test "a year whose showers are all hot and strong isn't marked as understated" {
   shed = `"shed":{"head":"eco","heater":"gas_boiler","hot_tank":"huge","sink":"no_sink"}`
   for sheet in both_sheets(open_tab("/?design=\{{shed}}")) {
     expect sheet.contains("of 1,700") and not sheet.contains("1,700 of 1,700")
-    expect not sheet.contains("(low)") and not sheet.contains("Both costs are low")
+    expect not sheet.contains("(understated)") and not sheet.contains("Both costs are understated")
   }
 }

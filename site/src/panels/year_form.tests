@@ -21,16 +21,18 @@ fn entries(tab: BrowserTab) -> List<Text> {
   })
 }
 
-fn is_marked_low(tab: BrowserTab) -> Bool { tab.has_text(css("#year"), "Both costs are low") }
+fn is_understated(tab: BrowserTab) -> Bool {
+  tab.has_text(css("#year"), "Both costs are understated")
+}
 
 test "the starting year, and what it comes to" {
   tab = open_tab("/")
   expect entries(tab) == ["easter 3 busy 20", "summer 4 busy 60", "autumn 2 lazy 20"]
-  expect figures(tab, 1) == ["4 of 15", "7:57", "6 min", "£9.71 (low)"]
-  expect figures(tab, 2) == ["6 of 20", "7:59", "21 min", "£9.95 (low)"]
-  expect figures(tab, 3) == ["6 of 10", "8:18", "0 min", "£9.02 (low)"]
+  expect figures(tab, 1) == ["4 of 15", "7:57", "6 min", "£9.71 (understated)"]
+  expect figures(tab, 2) == ["6 of 20", "7:59", "21 min", "£9.95 (understated)"]
+  expect figures(tab, 3) == ["6 of 10", "8:18", "0 min", "£9.02 (understated)"]
   expect tab.value(years_label) == "5" and year_totals(tab) == starting_totals
-  expect is_marked_low(tab)
+  expect is_understated(tab)
 
   enter(tab, "Electricity, pence a kWh", "24.5")
   expect year_totals(tab) == ["560 of 1,700", "£906.20", "£6,451.00"]
@@ -45,7 +47,7 @@ test "August's cheapest shed lets Easter down, and she can go and see that morni
   }
 
   totals = year_totals(tab)
-  expect totals == ["1,380 of 1,700", "£806.80", "£7,434.00"] and is_marked_low(tab)
+  expect totals == ["1,380 of 1,700", "£806.80", "£7,434.00"] and is_understated(tab)
   expect tab.texts(css("#year .danger")) == ["2 of 15", "7 of 10"]
   expect tab.texts(css("#year .success")) == ["20 of 20"]
 
@@ -94,10 +96,10 @@ test "with one cubicle, only August's longest wait is unfinished" {
   expect year.lines()[0].contains("wait 57 min") and year.lines()[1].contains("at least 94 min")
 }
 
-test "a year with no heater is cheap, and marked as low" {
+test "a year with no heater is cheap, and marked as understated" {
   tab = open_tab("/")
   for step in ["The field", "Each hookup: 16 A"] { tab.click(step) }
-  expect year_totals(tab) == ["0 of 1,700", "£290.20", "£2,601.00"] and is_marked_low(tab)
+  expect year_totals(tab) == ["0 of 1,700", "£290.20", "£2,601.00"] and is_understated(tab)
 }
 
 test "a year of 365 days is taken, and then has no room for a row" {
@@ -172,8 +174,8 @@ test "whatever the design, a row reads as the page does once it shows that morni
 
   verdict = tab.texts(css(".verdict dd"))
   expect verdict[0].cut(',').0 == lukewarm and verdict[1] == longest_wait
-  low = if tab.count(css("#running-cost .caveat")) > 0 { " (low)" } else { "" }
-  expect verdict[4].replace(" a day", low) == cost
+  mark = if tab.count(css("#running-cost .caveat")) > 0 { " (understated)" } else { "" }
+  expect verdict[4].replace(" a day", mark) == cost
 }
 
 test "at any width, nothing in the year has to be scrolled sideways" {
