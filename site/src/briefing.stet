@@ -68,13 +68,16 @@ pub fn cost_warning(verdict: Outcome) -> Text? {
     return "This is understated, since some of the water never gets properly hot."
   }
 
-  if verdict.count(:weak) > 0 { return "This is understated, since the weak showers use less water." }
+  if verdict.count(:weak) > 0 {
+    return "This is understated, since the weak showers use less water."
+  }
 
   none
 }
 
 pub fn day_cost(day: Day) -> Text {
-  pounds_and_pence(day.pence) + (if cost_warning(day.verdict) is none { "" } else { " (understated)" })
+  pounds_and_pence(day.pence)
+    + (if cost_warning(day.verdict) is none { "" } else { " (understated)" })
 }
 
 // Each total's label, and then its figure.

@@ -2,7 +2,7 @@ import json
 import test_tabs { css, open_tab, wait }
 import ../helpers { open_small_morning }
 import ../rules/choices { Choices, Shed, cubicle_counts }
-import ../rules/equipment { ColdTank, Head, Heater, HotTank, Sink, Timer }
+import ../rules/equipment { ColdTank, Head, Heater, HotTank, RoomHeater, Sink, Timer }
 import ../rules/outcome { try_out }
 import ../rules/plan { Plan }
 import ../rules/shopping { total_price }
@@ -116,7 +116,17 @@ test "with no tips, she isn't told that a change of sink couldn't help" {
 
 // Every shed that differs in one part, with that part's name. A new part stops this from compiling.
 fn neighbours(shed: Shed) -> List<(Str, Shed)> {
-  Shed { cubicles: _, head: _, timer: _, heater: _, hot_tank: _, cold_tank: _, sink: _ } = shed
+  Shed {
+    cubicles: _,
+    head: _,
+    timer: _,
+    heater: _,
+    hot_tank: _,
+    cold_tank: _,
+    sink: _,
+    room_heater: _,
+  } = shed
+
   cubicle_counts.map(cubicles => ("cubicles", Shed { ..shed, cubicles }))
     + Head.all.map(head => ("heads", Shed { ..shed, head }))
     + Timer.all.map(timer => ("timers", Shed { ..shed, timer }))
@@ -124,6 +134,7 @@ fn neighbours(shed: Shed) -> List<(Str, Shed)> {
     + HotTank.all.map(hot_tank => ("hot tank", Shed { ..shed, hot_tank }))
     + ColdTank.all.map(cold_tank => ("cold tank", Shed { ..shed, cold_tank }))
     + Sink.all.map(sink => ("sink", Shed { ..shed, sink }))
+    + RoomHeater.all.map(room_heater => ("room heater", Shed { ..shed, room_heater }))
 }
 
 test "once she has taken every tip, the page names any part that could still do better" {

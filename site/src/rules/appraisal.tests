@@ -1,4 +1,4 @@
-import ./choices { Field, Pace, Party, Season }
+import ./choices { Field, Pace, Party, Season, Shed }
 import ./clock { last_tick }
 import ./morning { record }
 import ./year { Year }
@@ -47,4 +47,25 @@ test "a year is the sum of its mornings, each as the page gives it" (design: Cho
   for _ in 0..design.year.years_kept { owned += pence }
   expect (found.good_showers, found.showers_wanted) == (good, wanted)
   expect (found.pence_a_year, found.pence_to_own) == (pence, owned)
+}
+
+// Four hours at 27p is £1.08 for each kilowatt.
+test "each row pays for the room heater by its own season, and always as electricity" {
+  cases: List<(Shed, List<Int>)> = [
+    (Shed { room_heater: :one_kw }, [1079, 995, 1010]),
+    (Shed { room_heater: :two_kw }, [1187, 995, 1118]),
+    (Shed { room_heater: :two_kw, heater: :gas_instant }, [1173, 1056, 941]),
+  ]
+  (shed, pence) = each(cases)
+  found = appraise(Choices { shed, field: Field { season: each(Season.all) } })
+  expect found.days.map(day => day.pence) == pence
+}
+
+test "a room heater changes nothing about the water or the campers" (shed: Shed, field: Field) {
+  set_time_limit(120s)
+  warm = run_to_ten(Plan(shed, field))
+  bitter = run_to_ten(Plan(Shed { ..shed, room_heater: :unheated }, field))
+  expect warm.campers == bitter.campers
+    and warm.water == bitter.water
+    and warm.hot_water == bitter.hot_water
 }

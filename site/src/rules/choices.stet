@@ -1,7 +1,7 @@
 // All that the farmer can choose or tell us. Any mix is allowed here, and plan.stet decides what
 // can be built from it.
 import json { Json }
-import ./equipment { ColdTank, Head, Heater, HotTank, Sink, Timer }
+import ./equipment { ColdTank, Head, Heater, HotTank, RoomHeater, Sink, Timer }
 import ./year { Year }
 
 pub const pitches = 5
@@ -53,6 +53,7 @@ pub data Shed {
   hot_tank: HotTank = :medium,
   cold_tank: ColdTank = :no_tank,
   sink: Sink = :single,
+  room_heater: RoomHeater = :unheated,
 }
 
 pub data Field {

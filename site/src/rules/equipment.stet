@@ -59,6 +59,13 @@ pub table Sink | label: Str | bowls: Int | is_hot: Bool | price: Int {
   double       | "Two, hot" | 2          | true         | 190
 }
 
+// It warms the room and not the water. `load` is the watts that it takes from the cable.
+pub table RoomHeater | label: Str | load: Int | price: Int {
+  unheated           | "None"     | 0         | 0
+  one_kw             | "1 kW"     | 1000      | 45
+  two_kw             | "2 kW"     | 2000      | 70
+}
+
 // This is each tap's flow, in litres a minute.
 pub const tap_flow = 6
 

@@ -1,12 +1,22 @@
 // What gets built from the farmer's choices. The morning, the drawing and the equipment list all
-// take a Plan, and a Plan can't hold a heater or a pump that would overload the cable.
+// take a Plan, and a Plan can't hold a heater, a pump or a room heater that would overload the
+// cable.
 import ./choices { Cubicles, Field, Shed }
-import ./equipment { ColdTank, Head, Heater, HotTank, Sink, Timer, lights_load, pump_load }
+import ./equipment {
+  ColdTank, Head, Heater, HotTank, RoomHeater, Sink, Timer, lights_load, pump_load,
+}
 
 pub const volts = 230
 
-// These are built as she chose them, but for a cold tank whose pump is ruled out.
-pub data Fittings { cubicles: Cubicles, head: Head, timer: Timer, cold_tank: ColdTank, sink: Sink }
+// These are built as she chose them, but for a cold tank or a room heater that's ruled out.
+pub data Fittings {
+  cubicles: Cubicles,
+  head: Head,
+  timer: Timer,
+  cold_tank: ColdTank,
+  sink: Sink,
+  room_heater: RoomHeater,
+}
 
 pub fn Fittings.has_pump(self) -> Bool { @cold_tank != :no_tank }
 
@@ -20,6 +30,7 @@ pub type Plan {
 }
   claim if @heater is some(fitted) { not overloads(fitted, @shed.cold_tank, @field) }
   claim if @shed.has_pump() { not pump_overloads(@field) }
+  claim not room_heater_overloads(@shed.room_heater, @heater, @shed.cold_tank, @field)
   // There's a hot tank just when there's a heater that needs one.
   claim (@hot_tank is not none) == (@heater is some(fitted) and not fitted.is_instant())
 
@@ -39,23 +50,52 @@ pub spec fn loses_its_heater(asked: Shed, field: Field) -> Bool {
   overloads(asked.heater, if pump_overloads(field) { :no_tank } else { asked.cold_tank }, field)
 }
 
+// The season has no part in this, since one shed has to do for the whole year.
+pub spec fn room_heater_overloads(
+  room_heater: RoomHeater,
+  heater: Heater?,
+  cold_tank: ColdTank,
+  field: Field,
+) -> Bool {
+  pump = if cold_tank == :no_tank { 0 } else { pump_load }
+  others = field.hookups * field.hookup.amps * 230 + lights_load + pump + (heater?.load else 0)
+  room_heater != :unheated and others + room_heater.load > field.cable.amps * 230
+}
+
+// The room heater is judged last, so that it never costs her the hot water.
+pub spec fn loses_its_room_heater(asked: Shed, field: Field) -> Bool {
+  heater: Heater? = if loses_its_heater(asked, field) { none } else { asked.heater }
+  cold_tank: ColdTank = if pump_overloads(field) { :no_tank } else { asked.cold_tank }
+  room_heater_overloads(asked.room_heater, heater, cold_tank, field)
+}
+
 pub fn Plan.new(asked: Shed, field: Field) -> Plan {
   claim result.shed.cold_tank == (if pump_overloads(field) { :no_tank } else { asked.cold_tank })
   claim (result.heater is none) == loses_its_heater(asked, field)
   claim result.heater is none or result.heater == asked.heater
   claim result.hot_tank is none or result.hot_tank == asked.hot_tank
+  claim result.shed.room_heater
+    == (if loses_its_room_heater(asked, field) { :unheated } else { asked.room_heater })
 
   // All the rest is as she asked.
   claim result.field == field and result.shed.cubicles == asked.cubicles
   claim result.shed.head == asked.head and result.shed.timer == asked.timer
   claim result.shed.sink == asked.sink
 
-  Shed { cubicles, head, timer, heater, hot_tank, cold_tank: wanted, sink } = asked
+  Shed { cubicles, head, timer, heater, hot_tank, cold_tank: wanted, sink, room_heater } = asked
   cold_tank: ColdTank = if allows_tank(wanted, field) { wanted } else { :no_tank }
-  shed = Fittings { cubicles, head, timer, cold_tank, sink }
-  if not budget(cold_tank, field).allows(heater) {
-    return Plan { shed, field, heater: none, hot_tank: none }
+  shares = budget(cold_tank, field)
+  watts_left = shares.spare() - (if shares.allows(heater) { heater.load } else { 0 })
+  shed = Fittings {
+    cubicles,
+    head,
+    timer,
+    cold_tank,
+    sink,
+    room_heater: if room_heater.load <= watts_left { room_heater } else { :unheated },
   }
+
+  if not shares.allows(heater) { return Plan { shed, field, heater: none, hot_tank: none } }
 
   Plan { shed, field, heater, hot_tank: if heater.is_instant() { none } else { hot_tank } }
 }
@@ -91,7 +131,20 @@ pub fn Plan.load(self) -> Int {
     or result == @field.hookups * @field.hookup.amps * 230 + lights_load
 
   shares = @budget()
-  shares.hookups + shares.lights_and_pump + (@heater?.load else 0)
+  shares.hookups + shares.lights_and_pump + (@heater?.load else 0) + @shed.room_heater.load
+}
+
+// The watts that everything else leaves, which is negative if the cable is overloaded.
+pub fn Plan.spare_for_room_heater(self) -> Int { @budget().spare() - (@heater?.load else 0) }
+
+pub fn Plan.allows_room_heater(self, room_heater: RoomHeater) -> Bool {
+  claim result == not room_heater_overloads(room_heater, @heater, @shed.cold_tank, @field)
+
+  room_heater == :unheated or room_heater.load <= @spare_for_room_heater()
+}
+
+pub fn Plan.runs_room_heater(self) -> Bool {
+  @shed.room_heater != :unheated and @field.season is :easter | :autumn
 }
 
 // The hookups and the lights can be too much by themselves.

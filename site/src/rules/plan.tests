@@ -1,4 +1,4 @@
-import ./choices { Cable, Hookup }
+import ./choices { Cable, Hookup, Season }
 
 fn allowed(shed: Shed, field: Field) -> List<Heater> {
   Heater.all.filter(heater => Plan(Shed { ..shed, heater }, field).heater == heater)
@@ -35,4 +35,23 @@ test "only a heater that's fitted and isn't instant has a hot tank" {
 test "each cable and hookup carries the amps that it's named for" {
   for cable in Cable.all { expect cable.name == "amps_{cable.amps}" }
   for hookup in Hookup.all { expect hookup.name == "amps_{hookup.amps}" }
+}
+
+fn room_heaters(shed: Shed, field: Field) -> List<RoomHeater> {
+  RoomHeater.all.filter(
+    room_heater => Plan(Shed { ..shed, room_heater }, field).shed.room_heater == room_heater
+  )
+}
+
+// Of the 7,440 watts, a 6 kW immersion leaves 1,440, and with a pump 990.
+test "a room heater has to fit beside the heater and the pump, even in August" {
+  field = Field { season: each(Season.all) }
+  expect room_heaters(Shed {}, field) == [:unheated, :one_kw, :two_kw]
+  expect room_heaters(Shed { heater: :immersion_6 }, field) == [:unheated, :one_kw]
+  expect room_heaters(Shed { heater: :immersion_6, cold_tank: :small }, field) == [:unheated]
+}
+
+test "a heater that's ruled out takes no power from the room heater" {
+  plan = Plan(Shed { heater: :immersion_9, room_heater: :two_kw }, Field {})
+  expect plan.heater is none and plan.load() == 6900 + 150 + 2000
 }

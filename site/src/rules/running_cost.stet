@@ -6,6 +6,9 @@ import ./morning { Morning }
 
 const lit_hours = 6
 
+// Its time switch is on from six until ten.
+const room_heater_hours = 4
+
 // The pump runs for as long as it would take to move the day's water at this many litres a minute.
 const usual_pump_flow = 15
 
@@ -32,9 +35,19 @@ pub fn daily_charges(end: Morning, tariff: Tariff) -> List<Charge> {
         end.plan.hot_tank is some(tank) and pays_for(line, end.plan.heater, tank.daily_loss * 3600)
       "Water" =>
         line.meter == :water and (line.used * 100_000 - end.water.drawn * day).abs() <= 50_000
+      "Room heater" =>
+        line.meter == :electricity and line.used == end.plan.shed.room_heater.load * (10 - 6)
       else => line.label is "Pump" | "Lights and fan" and line.meter == :electricity
     }
   }
+
+  // A room heater is paid for once on each Easter and October day, and never in August.
+  claim result.count(line => line.label == "Room heater")
+    == (if end.plan.shed.room_heater == :unheated or end.plan.field.season == :summer {
+      0
+    } else {
+      1
+    })
 
   // The water is paid for once, and every line is at her own rate, to the nearest penny. A half
   // goes up.
@@ -69,6 +82,11 @@ pub fn daily_charges(end: Morning, tariff: Tariff) -> List<Charge> {
     charges.push(
       charge("Pump", :electricity, rounded(litres * pump_load, usual_pump_flow * 60), tariff)
     )
+  }
+
+  if end.plan.runs_room_heater() {
+    watt_hours = end.plan.shed.room_heater.load * room_heater_hours
+    charges.push(charge("Room heater", :electricity, watt_hours, tariff))
   }
 
   charges.push(charge("Lights and fan", :electricity, lights_load * lit_hours, tariff))

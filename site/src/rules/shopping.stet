@@ -34,6 +34,7 @@ spec fn price_of_the_rest(plan: Plan) -> Int {
   (tank, sink) = (plan.shed.cold_tank, plan.shed.sink)
   (if tank == :no_tank { 0 } else { tank.price + pump_price })
     + sink.bowls * sink.price
+    + plan.shed.room_heater.price
     + lights_price
 }
 
@@ -41,6 +42,15 @@ pub fn equipment_list(plan: Plan) -> List<Item> {
   // The heater that's fitted is on the list, and no other is.
   claim every heater: Heater {
     result.any(item => item.name == heater.label) == (plan.heater == heater)
+  }
+
+  // A room heater that's fitted is bought once, however many cubicles there are.
+  claim result.count(item => item.name == "Room heater")
+    == (if plan.shed.room_heater == :unheated { 0 } else { 1 })
+  claim every item in result {
+    if item.name == "Room heater" {
+      item.quantity == 1 and item.each == plan.shed.room_heater.price
+    }
   }
 
   shower_items(plan) + hot_water_items(plan) + other_items(plan)
@@ -137,6 +147,15 @@ fn other_items(plan: Plan) -> List<Item> {
       detail: "{water} tap, {tap_flow} litres a minute",
       quantity: sink.bowls,
       each: sink.price,
+    })
+  }
+
+  room_heater = plan.shed.room_heater
+  if room_heater != :unheated {
+    items.push(Item {
+      name: "Room heater",
+      detail: "{room_heater.label}, on the wall, with a time switch; takes {room_heater.load.with_commas()} W",
+      each: room_heater.price,
     })
   }
 

@@ -1,5 +1,5 @@
 import ./choices { Cable, Field, Hookup, Shed }
-import ./equipment { ColdTank }
+import ./equipment { ColdTank, RoomHeater }
 
 fn lines(shed: Shed) -> List<Text> {
   equipment_list(Plan(shed, Field {})).map(item => "{item.quantity} {item.name} {item.price()}")
@@ -61,10 +61,19 @@ test "on every supply, what's listed fits in what the hookups and the lights lea
   left = max((cable.amps - hookups * hookup.amps) * 230 - 150, 0)
   for heater in Heater.all {
     for cold_tank in ColdTank.all {
-      plan = Plan(Shed { heater, cold_tank }, Field { cable, hookups, hookup })
-      expect listed_watts(plan) <= left
+      for room_heater in RoomHeater.all {
+        plan = Plan(Shed { heater, cold_tank, room_heater }, Field { cable, hookups, hookup })
+        expect listed_watts(plan) <= left
+      }
     }
   }
 }
 
 expect listed_watts(Plan(Shed { cold_tank: :small }, Field {})) == 3450
+expect listed_watts(Plan(Shed { room_heater: :two_kw }, Field {})) == 5000
+
+test "there's one room heater, however many cubicles there are" {
+  shed = Shed { cubicles: each(1..=4) }
+  expect lines(Shed { ..shed, room_heater: :one_kw }).has("1 Room heater 45")
+  expect lines(Shed { ..shed, room_heater: :two_kw }).has("1 Room heater 70")
+}
