@@ -25,6 +25,12 @@ pub view Assumptions() {
       "The hot tank starts the morning at 60 °C, and cools from the bottom up. It's always full, so only the "
       "cold tank's level can fall. One heater serves the whole shed, through a valve that blends to 40 °C."
     </dd>
+    <dt>"The room heater"</dt>
+    <dd>
+      "It's on a time switch, and runs flat out from six until ten on Easter and October mornings. In August "
+      "it's off. A day when it runs pays for those four hours, and the evening's share doesn't add to them. "
+      "It warms the room and not the water, and campers take as long as ever."
+    </dd>
     <dt>"Power"</dt>
     <dd>
       "Every hookup is counted at its full rating, at 230 volts, along with 150 W of lights and fan. "

@@ -1,0 +1,97 @@
+import test_tabs { BrowserTab, css, open_tab }
+import ./helpers { enter, year_totals }
+
+with test_tabs
+
+fn open_and_click(steps: [Str]) -> BrowserTab {
+  tab = open_tab("/")
+  for step in steps { tab.click(step) }
+
+  tab
+}
+
+fn price(tab: BrowserTab) -> Text { tab.texts(css("#equipment .total strong"))[0] }
+
+// The last two cells of each of the room heater's rows, in "#equipment" or "#running-cost".
+fn its_figures(tab: BrowserTab, table: Str) -> List<Text> {
+  var found = List<Text>()
+  for row in tab.texts(css("{table} td")).chunks(3) {
+    if row[0].starts_with("Room heater") { found.extend(row[1..]) }
+  }
+
+  found
+}
+
+fn day_costs(tab: BrowserTab) -> List<Text> {
+  tab.texts(css("#sheet-year td:last-child")).map(cost => cost.replace(" (understated)", ""))
+}
+
+test "in August it's bought but not run, and it's one step to undo" {
+  tab = open_and_click(["Room heater: 2 kW"])
+  expect its_figures(tab, "#equipment") == ["1", "£70"] and price(tab) == "£1,990"
+  expect tab.texts(css(".verdict h2")) == ["6 of 20 campers get a good shower"]
+  verdict = tab.texts(css(".verdict dd"))
+  expect verdict[0].starts_with("7:59") and verdict[3..] == ["£1,990", "£9.95 a day"]
+  expect its_figures(tab, "#running-cost").is_empty()
+
+  tab.click("Undo")
+  expect tab.is_checked("Room heater: None") and tab.is_disabled("Undo")
+  expect its_figures(tab, "#equipment").is_empty() and price(tab) == "£1,920"
+}
+
+test "at Easter it runs, on the page, in the download and in print" {
+  tab = open_and_click(["Room heater: 2 kW", "Show this morning, row 1", "Download"])
+  expect tab.texts(css(".verdict h2")) == ["4 of 15 campers get a good shower"]
+  expect year_totals(tab) == ["560 of 1,700", "£1,058.00", "£7,280.00"]
+  for words in [
+    "1 × Room heater (2 kW, on the wall, with a time switch; takes 2,000 W): £70\n",
+    "Total: £1,990\n",
+    "Room heater, 8.0 kWh: £2.16\n",
+    "Total: £11.87\nThis is understated, since",
+    "£11.87 (understated)\n- August",
+    "£9.95 (understated)\n- October",
+    "£11.18 (understated)\nGood showers in the year: 560 of 1,700\n",
+    "running cost: £1,058.00\nCost to own for 5 years: £7,280.00\nBoth costs are understated",
+  ] {
+    expect tab.downloads()[0].text().contains(words)
+  }
+
+  tab.set_printing(each(false, true))
+  expect its_figures(tab, "#equipment") == ["1", "£70"]
+  expect its_figures(tab, "#running-cost") == ["8.0 kWh", "£2.16"]
+  expect tab.texts(css(".sheet .total strong")) == ["£1,990", "£11.87"]
+  expect day_costs(tab) == ["£11.87", "£9.95", "£11.18"]
+  expect tab.texts(css("#sheet-year dd")) == ["560 of 1,700", "£1,058.00", "£7,280.00"]
+}
+
+test "a reload and a link keep it, and Start again gives none" {
+  tab = open_and_click(["Room heater: 1 kW", "Copy link"])
+  query = tab.copied()?.cut('?').1 else panic("no design was copied")
+  tab.reload()
+  for opened in [tab, open_tab("/?{query}", browser: "van")] {
+    expect opened.is_checked("Room heater: 1 kW") and price(opened) == "£1,965"
+    expect day_costs(opened) == ["£10.79", "£9.95", "£10.10"]
+    expect year_totals(opened)[1..] == ["£1,014.80", "£7,039.00"]
+  }
+
+  tab.click("Start again")
+  expect tab.is_checked("Room heater: None") and price(tab) == "£1,920"
+}
+
+test "it's run at her electricity rate, whatever the evening's share" {
+  tab = open_and_click(["Room heater: 2 kW", "The field", "Season: Easter"])
+  enter(tab, "Evening, % of morning", "200")
+  expect its_figures(tab, "#running-cost") == ["8.0 kWh", "£2.16"]
+  enter(tab, "Electricity, pence a kWh", "24.57")
+  expect its_figures(tab, "#running-cost") == ["8.0 kWh", "£1.97"]
+}
+
+test "it's still paid for as electricity beside an LPG heater" {
+  tab = open_and_click(["Room heater: 2 kW", "Heater: LPG instant"])
+  expect day_costs(tab) == ["£11.73", "£10.56", "£9.41"]
+}
+
+test "she's told its hours" {
+  tab = open_and_click(["How it's worked out"])
+  expect tab.has_text(css(".assumptions"), "from six until ten on Easter and October mornings")
+}
