@@ -41,6 +41,7 @@ pub fn fault_warning(fault: Fault, built: Plan) -> Text {
     :heater_ruled_out(heater) =>
       "The {heater.label} that I chose is ruled out, since the cable can't carry it."
     :tank_ruled_out(tank) => "The {tank.litres} L cold tank that I chose is ruled out, since the cable can't carry its pump."
+    :room_heater_ruled_out(room_heater) => "The {room_heater.label} room heater that I chose is ruled out, since the cable can't carry it as well."
     :hot_tap_runs_cold => if built.shed.sink.bowls == 1 {
       "With no heater, the hot tap runs cold."
     } else {

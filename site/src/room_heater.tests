@@ -95,3 +95,48 @@ test "she's told its hours" {
   tab = open_and_click(["How it's worked out"])
   expect tab.has_text(css(".assumptions"), "from six until ten on Easter and October mornings")
 }
+
+// The hookups, the lights and the immersion take 10,050 W.
+test "it counts against the cable, even in August" {
+  tab = open_and_click(["Room heater: 2 kW"])
+  expect tab.texts(css("[name=room-heater] ~ small")) == ["4.3 A · £45", "8.7 A · £70"]
+  expect tab.texts(css(".load")) == ["63 A cable, carrying 52.4 A with everything on"]
+  expect tab.has_text(css("#site-summary"), "carries 52.4 A with everything on")
+  expect tab.texts(css(".cable-meter small"))
+    == ["The 63 A cable has 32.3 A left for a heater. The room heater takes 8.7 A of that."]
+}
+
+// A 6 kW immersion leaves 1,440 W.
+test "one that would overload the cable is ruled out, and comes back with the power" {
+  tab = open_and_click([
+    "Room heater: 2 kW",
+    "Show this morning, row 1",
+    "Heater: 6 kW immersion",
+    "Download",
+  ])
+  expect tab.is_checked("Heater: 6 kW immersion") and tab.is_enabled("Room heater: 1 kW")
+  expect tab.is_disabled("Room heater: 2 kW") and not tab.is_checked("Room heater: 2 kW")
+  expect tab.texts(css(".verdict .alert")) == [
+    "The 2 kW room heater is ruled out. It needs 8.7 A, and the hookups and the rest of the shed leave 6.3 A.",
+  ]
+  for sheet in [tab.texts(css("#faults"))[0], tab.downloads()[0].text()] {
+    expect sheet.contains("The 2 kW room heater that I chose is ruled out")
+  }
+
+  expect price(tab) == "£2,050" and its_figures(tab, "#running-cost").is_empty()
+  expect tab.texts(css(".load")) == ["63 A cable, carrying 56.7 A with everything on"]
+
+  tab.reload()
+  for step in ["The field", "Power cable: 80 A", "The shed"] { tab.click(step) }
+  expect tab.is_checked("Room heater: 2 kW") and tab.count(css(".verdict .alert, #faults")) == 0
+  expect price(tab) == "£2,120" and its_figures(tab, "#running-cost") == ["8.0 kWh", "£2.16"]
+}
+
+test "a link can't add one to a cable that's overloaded, and None forgets it" {
+  tab = open_tab(`/?design={"shed":{"room_heater":"one_kw"},"field":{"hookup":"amps_16"}}`)
+  expect tab.texts(css(".verdict .alert"))[1..]
+    == ["The 1 kW room heater is ruled out, since the cable is 17.7 A over without it."]
+  expect price(tab) == "£1,150"
+  tab.click("Room heater: None")
+  expect tab.count(css(".verdict .alert")) == 1
+}

@@ -35,7 +35,8 @@ pub view Assumptions() {
     <dd>
       "Every hookup is counted at its full rating, at 230 volts, along with 150 W of lights and fan. "
       "If the pump doesn't fit in what's left, it's ruled out, and its cold tank with it. So is a heater "
-      "that doesn't fit beside all those that stay. This is no substitute for an electrician."
+      "that doesn't fit beside all those that stay. The room heater is judged last, in the same way, and "
+      "counts even in August. This is no substitute for an electrician."
     </dd>
     <dt>"Money"</dt>
     <dd>

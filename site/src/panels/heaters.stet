@@ -37,6 +37,7 @@ view HeaterTile(heater: Heater) {
 pub view CableMeter() {
   budget = design.built.budget()
   heater_load = design.built.heater?.load else 0
+  room_heater = design.built.shed.room_heater
   percent_a_watt = 100.0 / F64(max(budget.cable, budget.hookups + budget.lights_and_pump))
 
   <div class="cable-meter" class.overloaded={budget.spare() < 0}>
@@ -46,6 +47,7 @@ pub view CableMeter() {
       <span class="heater" style.width="{F64(heater_load) * percent_a_watt}%">
         if heater_load * 6 > budget.cable { "Heater" }
       </span>
+      <span class="room" style.width="{F64(room_heater.load) * percent_a_watt}%"></span>
     </div>
     <small>
       if budget.spare() < 0 {
@@ -53,6 +55,7 @@ pub view CableMeter() {
       } else {
         "The {design.field.cable.amps} A cable has {amps(budget.spare())} left for a heater."
       }
+      if room_heater != :unheated { " The room heater takes {amps(room_heater.load)} of that." }
     </small>
   </div>
 }

@@ -166,6 +166,7 @@ test "whatever she chooses, both sheets tell of all that's wrong, and of nothing
   list = tab.texts(css("#equipment")).join(" ")
   has_heater = list.contains(shed.heater.label)
   has_lost_tank = shed.cold_tank != :no_tank and not list.contains("Cold tank")
+  has_lost_room_heater = shed.room_heater != :unheated and not list.contains("Room heater")
 
   // The lights take 0.65 A.
   amps_over = field.hookups * field.hookup.amps - field.cable.amps
@@ -174,6 +175,8 @@ test "whatever she chooses, both sheets tell of all that's wrong, and of nothing
     expect sheet.contains("overloaded by {amps_over}.7 A") == (amps_over >= 0)
     expect sheet.contains("The {shed.heater.label} that I chose is ruled out") == not has_heater
     expect sheet.contains("{shed.cold_tank.litres} L cold tank that I chose") == has_lost_tank
+    expect sheet.contains("{shed.room_heater.label} room heater that I chose")
+      == has_lost_room_heater
     expect sheet.contains("hot tap") == (list.contains("Hot tap") and not has_heater)
     expect sheet.contains("Tried with {field.party * 5} campers")
     expect sheet.contains(tab.texts(css(".verdict h2"))[0])

@@ -27,6 +27,7 @@ pub view Verdict() {
     <Figures verdict={verdict}/>
     <TankRuledOut/>
     <HeaterRuledOut/>
+    <RoomHeaterRuledOut/>
   </div>
 }
 
@@ -81,6 +82,22 @@ view HeaterRuledOut() {
       "Every heater is ruled out, since the cable is {amps(-spare)} over without one. It needs fewer or smaller hookups, or a bigger cable."
     } else {
       "The {wanted.label} is ruled out. It needs {amps(wanted.load)}, and the cable has {amps(spare)} left. The showers run cold until you pick another heater or free some power."
+    }
+  </p>
+}
+
+view RoomHeaterRuledOut() {
+  wanted = design.shed.room_heater
+
+  if design.built.shed.room_heater == wanted { return }
+
+  spare = design.built.spare_for_room_heater()
+
+  <p class="alert danger" role="alert">
+    if spare < 0 {
+      "The {wanted.label} room heater is ruled out, since the cable is {amps(-spare)} over without it."
+    } else {
+      "The {wanted.label} room heater is ruled out. It needs {amps(wanted.load)}, and the hookups and the rest of the shed leave {amps(spare)}."
     }
   </p>
 }
