@@ -1,4 +1,4 @@
-import test_tabs { BrowserTab, css, open_tab }
+import test_tabs { BrowserTab, css, open_tab, wait }
 import ./helpers { enter, year_totals }
 
 with test_tabs
@@ -139,4 +139,58 @@ test "a link can't add one to a cable that's overloaded, and None forgets it" {
   expect price(tab) == "£1,150"
   tab.click("Room heater: None")
   expect tab.count(css(".verdict .alert")) == 1
+}
+
+test "both searches keep it" {
+  set_time_limit(120s)
+  tab = open_and_click(["Room heater: 2 kW", "Find the cheapest that works"])
+  wait(1s)
+  for choice in ["Cubicles: 4", "Shower heads: Eco", "Heater: LPG instant", "Room heater: 2 kW"] {
+    expect tab.is_checked(choice)
+  }
+
+  expect price(tab) == "£3,470"
+  expect tab.has_text(css(".toast"), "with your timers, sink and choice of room heater.")
+
+  for step in ["Undo", "Find the best for my year"] { tab.click(step) }
+  wait(2s)
+  for choice in [
+    "Cubicles: 4",
+    "Shower heads: Eco",
+    "Heater: 2.8 kW heat pump",
+    "Hot tank: 500 L",
+    "Room heater: 2 kW",
+  ] {
+    expect tab.is_checked(choice)
+  }
+
+  expect price(tab) == "£5,570" and year_totals(tab) == ["1,700 of 1,700", "£666.20", "£8,901.00"]
+}
+
+test "where no shed could carry it, the search still finds one, and doesn't forget it" {
+  tab = open_and_click([
+    "Room heater: 2 kW",
+    "The field",
+    "Power cable: 32 A",
+    "Find the cheapest that works",
+  ])
+  wait(1s)
+  expect price(tab) == "£3,400" and tab.has_text(css(".verdict .alert"), "room heater is ruled out")
+  tab.click("Power cable: 40 A")
+  expect price(tab) == "£3,470"
+}
+
+test "every tip keeps it, and she isn't then told that doing without couldn't save money" {
+  tab = open_and_click(["Room heater: 2 kW", "The field", "People on each pitch: 1", "The shed"])
+  wait(1s)
+  expect tab.count(css(".tip")) > 0
+  while tab.count(css(".tip")) > 0 {
+    tab.click(css(".tip:first-child"))
+    expect tab.is_checked("Room heater: 2 kW")
+    wait(1s)
+  }
+
+  expect tab.texts(css(".tips")) == [
+    "Leaving the sink aside and keeping the room heater, no one change saves money and still pleases everyone.",
+  ]
 }

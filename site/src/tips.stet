@@ -55,12 +55,21 @@ pub action find_cheapest() {
   if search.best is some(found) { design.set_shed(found.shed) }
 }
 
+// What a search leaves as she chose it.
+fn kept(shed: Shed) -> Str {
+  if shed.room_heater == :unheated {
+    "timers and sink"
+  } else {
+    "timers, sink and choice of room heater"
+  }
+}
+
 fn announcement(finding: Finding?) -> Text {
   found = finding else return no_heater_fits
   if found.verdict.is_perfect() {
-    "This is the cheapest shed to buy that pleases everyone, with your timers and sink."
+    "This is the cheapest shed to buy that pleases everyone, with your {kept(found.shed)}."
   } else {
-    "No shed pleases everyone with this field, timers and sink. This one comes closest."
+    "No shed pleases everyone with this field, {kept(found.shed)}. This one comes closest."
   }
 }
 
@@ -93,8 +102,8 @@ fn year_announcement(finding: YearFinding?) -> Text {
   }
 
   if shortfalls.is_empty() {
-    "This shed pleases everyone all year, and is the cheapest to own that does, with your timers and sink."
+    "This shed pleases everyone all year, and is the cheapest to own that does, with your {kept(found.shed)}."
   } else {
-    "No shed pleases everyone all year, with this field, timers and sink. This one comes closest, and falls short on {shortfalls.join("; ")}."
+    "No shed pleases everyone all year, with this field, {kept(found.shed)}. This one comes closest, and falls short on {shortfalls.join("; ")}."
   }
 }

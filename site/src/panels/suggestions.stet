@@ -30,6 +30,12 @@ fn price_change(extra: Int) -> Text {
 }
 
 pub view Suggestions() {
+  proviso = if design.built.shed.has_room_heater() {
+    "Leaving the sink aside and keeping the room heater"
+  } else {
+    "Leaving the sink aside"
+  }
+
   <section class="panel suggestions screen-only" aria-busy={tips.are_stale}>
     <header>
       <h2>
@@ -47,9 +53,9 @@ pub view Suggestions() {
           if tips.are_stale {
             "Trying each change…"
           } else if design.verdict.is_perfect() {
-            "Leaving the sink aside, no one change saves money and still pleases everyone."
+            "{proviso}, no one change saves money and still pleases everyone."
           } else {
-            "Leaving the sink aside, no one change gives more good showers."
+            "{proviso}, no one change gives more good showers."
           }
         </p>
       }

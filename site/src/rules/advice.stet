@@ -2,7 +2,7 @@
 import ./choices { Cubicles, Field, Shed, cubicle_counts }
 import ./equipment { ColdTank, Head, Heater, HotTank, Timer }
 import ./outcome { Outcome, try_out }
-import ./plan { Plan, allows_tank, loses_its_heater, pump_overloads }
+import ./plan { Plan, allows_tank, loses_its_heater, loses_its_room_heater, pump_overloads }
 import ./shopping { total_price }
 
 pub type Change =
@@ -21,7 +21,7 @@ pub fn Change.applied_to(self, shed: Shed) -> Shed {
   claim result.heater == (if self is :heater(heater) { heater } else { shed.heater })
   claim result.hot_tank == (if self is :hot_tank(tank) { tank } else { shed.hot_tank })
   claim result.cold_tank == (if self is :cold_tank(tank) { tank } else { shed.cold_tank })
-  claim result.sink == shed.sink
+  claim result.sink == shed.sink and result.room_heater == shed.room_heater
 
   match self {
     :cubicles(cubicles) => Shed { ..shed, cubicles }
@@ -33,8 +33,8 @@ pub fn Change.applied_to(self, shed: Shed) -> Shed {
   }
 }
 
-// There's a list for each part of the shed. The sink is left alone, since doing without would
-// always look like good advice.
+// There's a list for each part of the shed. The sink and the room heater are left alone, since
+// doing without would always look like good advice.
 pub fn changes() -> List<List<Change>> {
   [
     cubicle_counts.map(count => Change.cubicles(count)),
@@ -61,6 +61,11 @@ pub fn weigh(change: Change, shed: Shed, field: Field, so_far: Outcome) -> Tip? 
   spec is_tank_ruled_out = change is :cold_tank(tank) and tank != :no_tank and pump_overloads(field)
   claim if is_tank_ruled_out { result is none }
 
+  // Nor does taking a tip lose her a room heater that's fitted.
+  spec costs_the_room_heater =
+    loses_its_room_heater(taken, field) and not loses_its_room_heater(shed, field)
+  claim if costs_the_room_heater { result is none }
+
   // What a tip promises is what she gets by taking it.
   claim if result is some(tip) {
     tip.verdict == try_out(Plan(taken, field))
@@ -71,6 +76,7 @@ pub fn weigh(change: Change, shed: Shed, field: Field, so_far: Outcome) -> Tip? 
   claim if result is none
       and taken != shed
       and not is_tank_ruled_out
+      and not costs_the_room_heater
       and not loses_its_heater(taken, field) {
     try_out(Plan(taken, field)).happy <= so_far.happy
       and (not try_out(Plan(taken, field)).is_perfect()
@@ -79,11 +85,12 @@ pub fn weigh(change: Change, shed: Shed, field: Field, so_far: Outcome) -> Tip? 
 
   if change is :cold_tank(tank) and not allows_tank(tank, field) { return none }
   asked = change.applied_to(shed)
-  changed = Plan(asked, field)
+  (built, changed) = (Plan(shed, field), Plan(asked, field))
   if changed.heater is none or asked == shed { return none }
+  if built.shed.has_room_heater() and not changed.shed.has_room_heater() { return none }
 
   verdict = try_out(changed)
-  extra_price = total_price(changed) - total_price(Plan(shed, field))
+  extra_price = total_price(changed) - total_price(built)
   if verdict.beats(so_far) or (verdict.is_perfect() and extra_price < 0) {
     Tip { change, verdict, extra_price }
   } else {

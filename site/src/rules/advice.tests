@@ -54,3 +54,19 @@ test "tips go by happy campers, then by grumbling, and only then by price" {
   ]
   expect best_first.reversed().sorted_by(it => it.rank()) == best_first
 }
+
+// A 6 kW immersion leaves 1,440 W, and with a pump 990.
+test "a change that would take the room heater's power isn't a tip" {
+  expect tip(:heater(:immersion_6), Shed { room_heater: :one_kw }, Field {})?.extra_price == 130
+  expect tip(:heater(:immersion_6), Shed { room_heater: :two_kw }, Field {}) is none
+
+  (shed, thin) = (Shed { heater: :immersion_6 }, Field { pipe_flow: 6 })
+  expect tip(:cold_tank(:large), shed, thin) is not none
+  expect tip(:cold_tank(:large), Shed { ..shed, room_heater: :one_kw }, thin) is none
+}
+
+test "with her room heater ruled out there are still tips, and one that brings it back pays for it" {
+  shed = Shed { heater: :immersion_6, room_heater: :two_kw }
+  expect tip(:cubicles(1), shed, few)?.extra_price == -410
+  expect tip(:heater(:immersion_3), shed, few)?.extra_price == 60 + 70 - 190
+}

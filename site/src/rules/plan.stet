@@ -20,6 +20,8 @@ pub data Fittings {
 
 pub fn Fittings.has_pump(self) -> Bool { @cold_tank != :no_tank }
 
+pub fn Fittings.has_room_heater(self) -> Bool { @room_heater != :unheated }
+
 // `heater` and `hot_tank` are the ones that are fitted. Those that she asked for aren't kept, so
 // that nothing which is made from a Plan can use them by mistake.
 pub type Plan {
@@ -117,6 +119,11 @@ pub fn allows_tank(tank: ColdTank, field: Field) -> Bool {
   tank == :no_tank or budget(tank, field).spare() >= 0
 }
 
+// Whether it would fit beside just the hookups and the lights.
+pub fn fits_by_itself(room_heater: RoomHeater, field: Field) -> Bool {
+  room_heater.load <= budget(:no_tank, field).spare()
+}
+
 // This is negative if the cable is overloaded even without a heater.
 pub fn Budget.spare(self) -> Int { @cable - @hookups - @lights_and_pump }
 
@@ -144,7 +151,7 @@ pub fn Plan.allows_room_heater(self, room_heater: RoomHeater) -> Bool {
 }
 
 pub fn Plan.runs_room_heater(self) -> Bool {
-  @shed.room_heater != :unheated and @field.season is :easter | :autumn
+  @shed.has_room_heater() and @field.season is :easter | :autumn
 }
 
 // The hookups and the lights can be too much by themselves.

@@ -3,7 +3,9 @@
 import ./choices { Field, Shed, cubicle_counts }
 import ./equipment { ColdTank, Head, Heater, HotTank }
 import ./outcome { Outcome, try_out }
-import ./plan { Plan, allows_tank, overloads, pump_overloads }
+import ./plan {
+  Plan, allows_tank, fits_by_itself, overloads, pump_overloads, room_heater_overloads,
+}
 import ./shopping { total_price }
 
 pub data Finding { shed: Shed, verdict: Outcome }
@@ -14,16 +16,25 @@ pub type Search {
   dearest_first: List<Shed>,
   pub readonly best: Finding? = none,
 }
-  // It never tries or finds a shed whose heater or cold tank is ruled out.
+  // It never tries or finds a shed whose heater or cold tank is ruled out, or that takes the power
+  // which her room heater needs.
   claim every shed in @dearest_first { fits_whole(shed, @field) }
   claim if @best is some(found) { fits_whole(found.shed, @field) }
 
 spec fn fits_whole(shed: Shed, field: Field) -> Bool {
   not overloads(shed.heater, shed.cold_tank, field)
     and (shed.cold_tank == :no_tank or not pump_overloads(field))
+    and not crowds_out_its_room_heater(shed, field)
 }
 
-// The timers and the sink stay as they are, since those are for the farmer to decide.
+// One that the hookups and the lights leave no power for is ruled out whatever is built.
+spec fn crowds_out_its_room_heater(shed: Shed, field: Field) -> Bool {
+  room_heater_overloads(shed.room_heater, shed.heater, shed.cold_tank, field)
+    and not room_heater_overloads(shed.room_heater, none, :no_tank, field)
+}
+
+// The timers, the sink and the room heater stay as they are, since those are for the farmer to
+// decide.
 pub fn Search.new(current: Shed, field: Field) -> Search {
   claim result.field == field and result.best is none
 
@@ -38,18 +49,40 @@ pub fn Search.new(current: Shed, field: Field) -> Search {
 pub fn sheds_to_try(current: Shed, field: Field) -> List<Shed> {
   claim every shed: Shed { result.has(shed) == could_choose(shed, current, field) }
 
-  sheds_like(current)
-    .filter(shed => allows_tank(shed.cold_tank, field) and Plan(shed, field).heater is not none)
+  sheds_like(current).filter(shed => fits(shed, field))
+}
+
+fn fits(shed: Shed, field: Field) -> Bool {
+  claim result == fits_whole(shed, field)
+
+  built = Plan(shed, field)
+  allows_tank(shed.cold_tank, field)
+    and built.heater is not none
+    and (built.shed.room_heater == shed.room_heater or not fits_by_itself(shed.room_heater, field))
 }
 
 pub spec fn could_choose(shed: Shed, current: Shed, field: Field) -> Bool {
   fits_whole(shed, field) and is_like(shed, current)
 }
 
+// The harms: a search never loses a room heater that she has, and wanting one never leaves it with
+// nothing to try where some heater would fit.
+pub proof fn the_room_heater_is_left_alone(shed: Shed, current: Shed, field: Field) {
+  claim if could_choose(shed, current, field)
+      and Plan(current, field).shed.room_heater != :unheated {
+    Plan(shed, field).shed.room_heater == current.room_heater
+  }
+
+  claim if Plan(shed, field).heater is not none {
+    could_choose(Shed { ..current, heater: :gas_instant, cold_tank: :no_tank }, current, field)
+  }
+}
+
 // An instant heater is built with no hot tank, so there the one that she asked for is left alone.
 spec fn is_like(shed: Shed, current: Shed) -> Bool {
   shed.timer == current.timer
     and shed.sink == current.sink
+    and shed.room_heater == current.room_heater
     and (not shed.heater.is_instant() or shed.hot_tank == current.hot_tank)
 }
 

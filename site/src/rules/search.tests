@@ -1,4 +1,4 @@
-import ./equipment { Sink, Timer }
+import ./equipment { RoomHeater, Sink, Timer }
 
 fn run(shed: Shed, field: Field) -> Finding? {
   var search = Search(shed, field)
@@ -41,8 +41,8 @@ test "a thin pipe gets a cold tank, unless its pump is ruled out" {
 }
 
 // This lists the sheds in its own way, and counts two as the same if they're built alike.
-fn buildable(timer: Timer, sink: Sink, field: Field) -> Set<Plan> {
-  var plans = Set<Plan>()
+fn buildable(timer: Timer, sink: Sink, room_heater: RoomHeater, field: Field) -> Set<Plan> {
+  var plans = List<Plan>()
   for number in 0..4 * 3 * 8 * 4 * 4 {
     shed = Shed {
       cubicles: number % 4 + 1,
@@ -52,18 +52,21 @@ fn buildable(timer: Timer, sink: Sink, field: Field) -> Set<Plan> {
       cold_tank: ColdTank.all[number / 384],
       timer,
       sink,
+      room_heater,
     }
 
-    if Plan(shed, field).heater is not none { plans.add(Plan(shed, field)) }
+    if Plan(shed, field).heater is not none { plans.push(Plan(shed, field)) }
   }
 
-  plans
+  // If any of them has her room heater, only those count.
+  heated = plans.filter(plan => plan.shed.room_heater == room_heater)
+  Set.of(if heated.is_empty() { plans } else { heated })
 }
 
 test "the search lines up every shed that can be built, by price" (shed: Shed, field: Field) {
   set_time_limit(120s)
   plans = Search(shed, field).dearest_first.map(it => Plan(it, field))
-  expect Set.of(plans) == buildable(shed.timer, shed.sink, field)
+  expect Set.of(plans) == buildable(shed.timer, shed.sink, shed.room_heater, field)
 
   prices = plans.map(plan => total_price(plan))
   expect prices == prices.sorted().reversed()

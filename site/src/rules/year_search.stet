@@ -11,7 +11,7 @@ pub type YearSearch {
   untried: List<Shed>,
   pub readonly best: YearFinding? = none,
 }
-  // It never tries or finds a shed with a part that's ruled out, or with other timers or sink.
+  // It never tries or finds a shed that doesn't fit, or with other timers, sink or room heater.
   claim every shed in @untried { could_choose(shed, @design.shed, @design.field) }
   claim if @best is some(found) {
     could_choose(found.shed, @design.shed, @design.field)

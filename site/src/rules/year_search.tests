@@ -54,3 +54,14 @@ test "each of the four measures counts for more than all that come after it" {
   )
   for at in 1..best_first.size { expect best_first[at - 1] < best_first[at] }
 }
+
+// A 6 kW immersion would please them too, and would save £2.16 a day by ruling the room heater out.
+test "the search never saves money by taking the room heater's power" {
+  set_time_limit(120s)
+  found = run(Choices {
+    shed: Shed { heater: each(:immersion_3, :immersion_6), room_heater: :two_kw },
+    year: Year { rows: [Row { season: :easter, party: 1, pace: :lazy, days: 100 }], years_kept: 1 },
+  })
+
+  expect found.shed.heater == :immersion_3 and found.shed.room_heater == :two_kw
+}
