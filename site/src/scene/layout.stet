@@ -1,5 +1,6 @@
 // Where things stand in the drawing. The plant room stays put on the right, and the shed grows to
-// the left from it, with the cubicles and then a lean-to for the sink.
+// the left from it, with a dry wall for any room heater, the cubicles and then a lean-to for the
+// sink.
 import ../rules/plan { Fittings }
 
 pub const width = 1000
@@ -17,9 +18,13 @@ pub const plant_right = 920
 pub const rail = 178
 
 pub const cubicle_width = 88
+pub const dry_wall_width = 38
 const bowl_width = 54
 
-pub fn wall_left(shed: Fittings) -> Int { plant_left - shed.cubicles * cubicle_width }
+pub fn wall_left(shed: Fittings) -> Int {
+  dry_wall = if shed.has_room_heater() { dry_wall_width } else { 0 }
+  plant_left - dry_wall - shed.cubicles * cubicle_width
+}
 
 pub fn porch_left(shed: Fittings) -> Int { wall_left(shed) - 6 - shed.sink.bowls * bowl_width }
 

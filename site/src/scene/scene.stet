@@ -8,6 +8,7 @@ import ./layout
 import ./outlets { Showers, Sinks }
 import ./pipes { Pipework }
 import ./plant { Plant }
+import ./wall_heater { WallHeater }
 
 pub view Scene(now: Morning) {
   shed = now.plan.shed
@@ -24,6 +25,7 @@ pub view Scene(now: Morning) {
     <Building shed={shed}/>
     <Pipework now={now}/>
     <Plant now={now}/>
+    <WallHeater now={now}/>
     <Showers now={now}/>
     <Crowd now={now}/>
     <Doors shed={shed}/>

@@ -86,3 +86,35 @@ test "a cold tap runs cold while a shower runs hot" {
   expect tab.attribute(css(".shower .spray"), "stroke") == "rgb(244 146 72)"
   expect tab.attribute(css(".sink .spray"), "stroke") == "rgb(70 148 220)"
 }
+
+test "the room heater is drawn if it's fitted, and glows until ten at Easter and in October" {
+  tab = open_tab("/")
+  expect tab.count(css(".room-heater")) == 0
+  for step in ["Room heater: 2 kW", "Cubicles: 4"] { tab.click(step) }
+  expect tab.texts(css(".room-heater text")) == ["2 kW"]
+  for (row, glowing) in [(1, 1), (2, 0), (3, 1)] {
+    tab.click("Show this morning, row {row}")
+    for minute in [0, 179, 180] {
+      tab.type("Time of day", "{minute}")
+      expect tab.count(css(".room-heater.is-on")) == (if minute < 180 { glowing } else { 0 })
+    }
+  }
+
+  tab.click("Heater: 6 kW immersion")
+  expect tab.count(css(".room-heater")) == 0
+}
+
+test "the room heater is clear of the campers, the showers and the labels, in the busiest shed" {
+  set_time_limit(120s)
+  shed = `"shed":{"head":"drench","timer":"seven","hot_tank":"huge","cold_tank":"large",`
+    + `"sink":"double","room_heater":"two_kw","cubicles":`
+    + "{each(1..=4)}}"
+  tab = open_tab("/?design=\{{shed}," + `"field":{"party":6,"pace":"rush","season":"easter"}}`)
+  tab.resize(1400, 900)
+  heater = tab.bounding_box(css(".room-heater"))
+  expect tab.count(css(".bubble")) > 0
+  expect not tab.bounding_boxes(css(".camper, .shower, .door")).any(box => box.overlaps(heater))
+
+  // The one label that it touches is its own.
+  expect tab.bounding_boxes(css(".scene text")).count(box => box.overlaps(heater)) == 1
+}
