@@ -149,7 +149,7 @@ html, body { background: var(--paper) }
   .hookups { background: #c9c4b5 }
   .extras { background: #857f6e }
   .heater { background: var(--power) }
-  .room { background: var(--hot) }
+  .room { background: #f0cf85 }
 }
 
 .overloaded {

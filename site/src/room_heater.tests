@@ -102,6 +102,7 @@ test "it counts against the cable, even in August" {
   expect tab.texts(css("[name=room-heater] ~ small")) == ["4.3 A · £45", "8.7 A · £70"]
   expect tab.texts(css(".load")) == ["63 A cable, carrying 52.4 A with everything on"]
   expect tab.has_text(css("#site-summary"), "carries 52.4 A with everything on")
+  expect tab.texts(css(".cable-bar .room")) == ["Room"]
   expect tab.texts(css(".cable-meter small"))
     == ["The 63 A cable has 32.3 A left for a heater. The room heater takes 8.7 A of that."]
 }

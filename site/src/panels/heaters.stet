@@ -47,7 +47,9 @@ pub view CableMeter() {
       <span class="heater" style.width="{F64(heater_load) * percent_a_watt}%">
         if heater_load * 6 > budget.cable { "Heater" }
       </span>
-      <span class="room" style.width="{F64(room_heater.load) * percent_a_watt}%"></span>
+      <span class="room" style.width="{F64(room_heater.load) * percent_a_watt}%">
+        if room_heater.load * 8 > budget.cable { "Room" }
+      </span>
     </div>
     <small>
       if budget.spare() < 0 {
