@@ -21,7 +21,7 @@ pub fn figure_columns() -> List<Column> {
     column("good", "Good showers", has_data: false),
     column("lukewarm", "First lukewarm", has_data: false),
     column("wait", "Longest wait", has_data: false),
-    column("cost", "Day's cost", has_data: false),
+    column("cost", "Day's cost", cell_class: "wrap", has_data: false),
   ]
 }
 

@@ -180,7 +180,7 @@ test "whatever the design, a row reads as the page does once it shows that morni
 
 test "at any width, nothing in the year has to be scrolled sideways" {
   tab = open_tab(`/?design={"shed":{"cubicles":1}}`)
-  for width in [320, 360, 660, 1000, 1200, 1400] {
+  for width in [320, 360, 660, 830, 1000, 1200, 1210, 1400] {
     tab.resize(width, 800)
     expect not tab.overflows_horizontally(css("html"))
     for id in ["#year", "#sheet-year"] {
