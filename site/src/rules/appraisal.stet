@@ -25,6 +25,20 @@ fn try_day(row: Row, design: Choices) -> Day {
   Day { row, verdict: outcome(end), pence: total_pence(daily_charges(end, design.tariff)) }
 }
 
+// She runs the room heater that she bought on each Easter and October row, and on no other,
+// whatever season is on show.
+pub proof fn each_row_goes_by_its_own_season(row: Row, design: Choices) {
+  spec bought = Plan(design.shed, design.field).shed.room_heater
+  spec alone = Plan(design.shed, row.applied_to(design.field))
+  claim alone.shed.room_heater == bought
+  claim if run_to_ten(alone) returns end {
+    if daily_charges(end, design.tariff) returns charges {
+      charges.count(line => line.label == "Room heater")
+        == (if bought != :unheated and row.season is :easter | :autumn { 1 } else { 0 })
+    }
+  }
+}
+
 // `price` is the equipment's, in pounds. The other totals are for one year, but for `pence_to_own`.
 pub data Appraisal {
   days: List<Day>,
