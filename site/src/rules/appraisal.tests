@@ -1,4 +1,4 @@
-import ./choices { Field, Pace, Party, Season, Shed }
+import ./choices { Field, Pace, Party, Season, Shed, Tariff }
 import ./clock { last_tick }
 import ./morning { record }
 import ./year { Year }
@@ -68,4 +68,20 @@ test "a room heater changes nothing about the water or the campers" (shed: Shed,
   expect warm.campers == bitter.campers
     and warm.water == bitter.water
     and warm.hot_water == bitter.hot_water
+}
+
+// That's 8 kWh at £99.99, on every day of twenty years.
+test "the fullest year can run the room heater every day, at the highest rates" {
+  easter = Row { season: :easter, party: 6, pace: :rush, days: 60 }
+  bitter = Choices {
+    shed: Shed { cubicles: 4 },
+    tariff: Tariff { electricity: 9999, lpg: 9999, water: 9999, evening: 200 },
+    year: Year {
+      rows: [easter, easter, easter, easter, easter, Row { ..easter, season: :autumn, days: 65 }],
+      years_kept: 20,
+    },
+  }
+
+  warm = Choices { ..bitter, shed: Shed { cubicles: 4, room_heater: :two_kw } }
+  expect appraise(warm).pence_to_own - appraise(bitter).pence_to_own == 7000 + 20 * 365 * 79_992
 }
