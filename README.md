@@ -101,10 +101,20 @@ are the brief's.
   cable is only ever overloaded by the hookups and the lights alone. (plan.stet)
   - No suggestion is for a cold tank that's ruled out, and no shed that the search finds has one.
     (advice.stet, search.stet)
+- **A room heater that would overload the cable is ruled out, and no other is.** It's judged beside the
+  hookups, the lights and whichever pump and heater stay, and never rules those out. (plan.stet)
+  - No suggestion changes your choice of it, or loses one that's fitted. Nor does any shed on the list
+    that the searches choose from, and that list is never empty if some heater fits. (advice.stet,
+    search.stet)
+- **A fitted room heater is bought once, and run once on each Easter and October day, and never in
+  August.** Its line is four hours at its full load, as electricity. Each row of the year has the one
+  that you bought, and goes by its own season. With none, neither list has a line for it. That it leaves
+  the water and the campers alone is only tested, and so is that None gives the figures that it did
+  before there were room heaters. (shopping.stet, running_cost.stet, appraisal.stet)
 - **The faults that are found for the plumber's sheet are just those that the shed has.** They're a
-  cable that's overloaded, and by how much, a heater or a cold tank that you chose and that's ruled
-  out, and a hot tap with no heater. Putting them in words, on the page and in the download, is only
-  tested. (faults.stet)
+  cable that's overloaded, and by how much, a heater, a cold tank or a room heater that you chose and
+  that's ruled out, and a hot tap with no heater. Putting them in words, on the page and in the
+  download, is only tested. (faults.stet)
 - **The taps get no more heat than the tank began with, plus what the fitted heater could give.** A
   shower is always between the mains and 40 °C, and as warm as its share of that heat makes it. It
   gets less than the heat for 40 °C only if the top of the tank is cooler than that, or an instant
@@ -126,10 +136,11 @@ are the brief's.
   plus that many years of running. The good showers are never more than one for each camper each day,
   and are fewer just when some row falls short. Marking the costs as understated is only tested.
   (appraisal.stet)
-- **Nothing in the year's best shed is ruled out, and no shed does better** by the order under "Your
-  year". That's among all the sheds that fit the cable and have your timers and sink, and one is found
-  unless there are none. The weights of the complaints are taken as given. Stopping the search, and
-  putting its answer in words, are only tested. (year_search.stet, search.stet)
+- **The year's best shed fits the cable, and no shed does better** by the order under "Your year".
+  That's among all the sheds that fit and have your timers, sink and room heater, and one is found
+  unless there are none. Nothing in it is ruled out, but for a room heater that no shed could carry. The
+  weights of the complaints are taken as given. Stopping the search, and putting its answer in words,
+  are only tested. (year_search.stet, search.stet)
 - **Adding, changing or removing a row leaves the rest of the year alone,** and is refused just when it
   would break the limits on rows or days. Reading what you type is only tested. (year.stet)
 
@@ -148,8 +159,8 @@ The rest is only tested, mostly against answers that were worked out by hand.
   and the warning that it's understated when showers are missed, lukewarm or weak.
 - That the suggestions are the best ones, and that "Find the cheapest that works" finds the cheapest.
 - That the page shows the right figures, charts and drawing, and saving, Undo and links. The page
-  does know which heater and cold tank were asked for, so as to say why they're gone. Tests rule out
-  each heater in turn, and a cold tank, and read back the verdict, the drawing and the lists.
+  does know which parts were asked for, so as to say why they're gone. Tests rule out each heater in
+  turn, a cold tank and a room heater, and read back the verdict, the drawing and the lists.
 
 The dark colours were only checked by eye, and so was the printout's layout, but for the chart's label.
 
