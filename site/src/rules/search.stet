@@ -99,8 +99,7 @@ fn sheds_like(shed: Shed) -> List<Shed> {
 fn sheds_with_heat(shed: Shed) -> List<Shed> {
   claim every other: Shed {
     result.has(other)
-      == (other
-        == Shed { ..shed, cubicles: other.cubicles, head: other.head, cold_tank: other.cold_tank })
+      == (other.heater == shed.heater and other.hot_tank == shed.hot_tank and is_like(other, shed))
   }
 
   ColdTank.all.flat_map(cold_tank => cubicle_counts.flat_map(cubicles => Head.all.map(head => Shed {

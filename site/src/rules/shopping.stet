@@ -53,6 +53,9 @@ pub fn equipment_list(plan: Plan) -> List<Item> {
     }
   }
 
+  claim result.sum(item => item.quantity * item.each)
+    == price_of_showers(plan) + price_of_hot_water(plan) + price_of_the_rest(plan)
+
   shower_items(plan) + hot_water_items(plan) + other_items(plan)
 }
 
