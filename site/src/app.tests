@@ -54,7 +54,7 @@ test "a heater goes when the hookups grow, and comes back when they shrink" {
     == ["The 63 A cable is 17.7 A over, even with no heater."]
   tab.click("The shed")
   expect tab.count(css(".heaters .ruled-out")) == 8 and not tab.is_checked("Heater: 3 kW immersion")
-  expect tab.texts(css(".ruled-out span"))[8..] == ["100 L", "250 L", "500 L"]
+  expect tab.texts(css(".ruled-out span"))[8..] == ["100 L", "250 L", "500 L", "1 kW", "2 kW"]
   expect tab.is_visible("Its pump would overload the cable") and tab.is_checked("Cold tank: None")
 
   tab.click("The field")
