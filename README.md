@@ -74,93 +74,100 @@ compared with a real shed. "How it's worked out", at the foot of the page, gives
 ## The rules that it keeps
 
 These are proved, for every choice and at every ten-second step from 7:00 to 10:00. The first three
-are the brief's.
+are the brief's. The proofs are about the model in rules/, and not the page that shows it.
+[What's only tested](#whats-only-tested) follows them.
 
-- **Water drawn equals water supplied plus the fall in storage.** That's exact to the millilitre, and
-  holds for the sum of what each camper has had. The supply is never more than the pipe could have
-  carried, and the cold tank is never overfull or less than empty. The figures still add up once
-  they're rounded to litres. (water.stet, morning.stet)
-- **Every camper is counted once, as served or still waiting.** Each is on the site exactly once, the
-  two counts add up to a full site, and nobody who has been served goes back to waiting. Anyone who's
-  served has had a shower of at least three minutes, and a shower gives some water at every step.
-  (campers.stet, morning.stet)
-- **A heater that would overload the cable is ruled out, and no other is.** The load is every hookup
-  at its full rating, the lights, any pump and the heater. A `Plan` can't hold such a heater, and
-  doesn't keep the one that was asked for. (plan.stet)
-  - The equipment list names the fitted heater and no other, and its total is the price of just
-    what's built. (shopping.stet)
-  - The running cost pays once for the heat that was delivered and once for the tank's leak, in the
-    fitted heater's fuel and at its efficiency. With no heater it pays for neither. The water is paid
-    for once, and every line is what it uses at exactly your rate, to the nearest penny with a half
-    going up. Reading the rate that you type is only tested. (running_cost.stet)
-  - No suggestion, and no shed that the search finds, has a heater that's ruled out. A suggestion
-    changes one part, and carries the verdict and the extra price of the shed that it leads to.
-    (advice.stet, search.stet)
-- **A pump that would overload the cable is ruled out with its cold tank, and no other is.** It's
-  judged with the hookups and the lights, and the heater is then judged beside whatever stays. So the
-  cable is only ever overloaded by the hookups and the lights alone. (plan.stet)
-  - No suggestion is for a cold tank that's ruled out, and no shed that the search finds has one.
-    (advice.stet, search.stet)
-- **A room heater that would overload the cable is ruled out, and no other is.** It's judged beside the
-  hookups, the lights and whichever pump and heater stay, and never rules those out. (plan.stet)
-  - No suggestion changes your choice of it, or loses one that's fitted. Nor does any shed on the list
-    that the searches choose from, and that list is never empty if some heater fits. (advice.stet,
-    search.stet)
-- **A fitted room heater is bought once, and run once on each Easter and October day, and never in
-  August.** Its line is four hours at its full load, as electricity. Each row of the year has the one
-  that you bought, and goes by its own season. With none, neither list has a line for it. That it leaves
-  the water and the campers alone is only tested, and so is that None gives the figures that it did
-  before there were room heaters. (shopping.stet, running_cost.stet, appraisal.stet)
-- **The faults that are found for the plumber's sheet are just those that the shed has.** They're a
-  cable that's overloaded, and by how much, a heater, a cold tank or a room heater that you chose and
-  that's ruled out, and a hot tap with no heater. Putting them in words, on the page and in the
-  download, is only tested. (faults.stet)
+- **Water drawn equals water supplied plus the fall in storage,** to the millilitre, and still once
+  it's rounded to litres. The pipe never supplies more than it could carry, and the cold tank is never
+  overfull or less than empty. (water.stet, morning.stet)
+- **Every camper is counted once, as served or still waiting.** Anyone who's served has had at least
+  three minutes of running water, and never goes back to waiting. (campers.stet, morning.stet)
+- **A heater is ruled out if it would overload the cable, and only then.** The load is every hookup
+  at its full rating, the lights, any pump and the heater. (plan.stet)
+
+### The cable
+
+- **The same goes for a pump, with its cold tank, and for a room heater.** The pump is judged first,
+  then the heater, and then the room heater, each beside those that stay. So only the hookups and the
+  lights can ever overload the cable. (plan.stet)
+- **The faults for the plumber's sheet are just those that the shed has:** an overloaded cable, and by
+  how much, a part that you chose and that's ruled out, and a hot tap with no heater. (faults.stet)
+
+### The morning
+
+- **Both queues are first come, first served.** No two campers share a cubicle or a bowl, and nobody
+  queues while one stands empty. (queues.stet, morning.stet)
 - **The taps get no more heat than the tank began with, plus what the fitted heater could give.** A
-  shower is always between the mains and 40 °C, and as warm as its share of that heat makes it. It
-  gets less than the heat for 40 °C only if the top of the tank is cooler than that, or an instant
+  shower is between the mains and 40 °C. It's under 40 °C only if the top of the tank is, or an instant
   heater is flat out, or there's no heater. A tank's heater runs flat out until the tank is back at
   60 °C. (heat.stet, morning.stet)
 - **The first lukewarm shower is the first that ran under 37 °C,** and the camper who's named was in
   it. If none is given, there was none. (morning.stet, outcome.stet)
-- **A shower that's counted as good** was over by ten, and never under 37 °C or half a bar. Timing the
-  wait for it is only tested. (outcome.stet, morning.stet)
-- **The longest wait is the longest of the campers' own,** and is marked as unfinished just when
-  somebody is in the shower queue at ten. That it then reads "at least", as each such camper's own
-  does, is only tested. (outcome.stet)
-- **Both queues are first come, first served.** No two share a cubicle or a bowl, and nobody queues
-  while one stands empty. (queues.stet, morning.stet)
-- **Each row of your year has the verdict and the day's cost of that morning alone,** with your shed,
-  supply and rates. A morning that's tried out, for a row, a suggestion or a search, ends exactly as
-  the one that's drawn does. (appraisal.stet, outcome.stet, morning.stet)
-- **The year's totals count every listed day exactly once.** The cost to own is the equipment once,
-  plus that many years of running. The good showers are never more than one for each camper each day,
-  and are fewer just when some row falls short. Marking the costs as understated is only tested.
-  (appraisal.stet)
-- **The year's best shed fits the cable, and no shed does better** by the order under "Your year".
-  That's among all the sheds that fit and have your timers, sink and room heater, and one is found
-  unless there are none. Nothing in it is ruled out, but for a room heater that no shed could carry. The
-  weights of the complaints are taken as given. Stopping the search, and putting its answer in words,
-  are only tested. (year_search.stet, search.stet)
-- **Adding, changing or removing a row leaves the rest of the year alone,** and is refused just when it
-  would break the limits on rows or days. Reading what you type is only tested. (year.stet)
+- **A shower that's counted as good** was over by ten, and never under 37 °C or half a bar.
+  (outcome.stet, morning.stet)
+- **The longest wait is the longest of the campers' own.** It's marked as unfinished just when somebody
+  is still in the shower queue at ten. (outcome.stet)
 
-The proofs stop at the edge of rules/. They take the watts, litres and prices in equipment.stet and
-choices.stet as given. They don't rule out a panic, and say nothing of a morning that has one. That
-one step never draws more than a layer of the hot tank is checked at run time, though a layer of every
-tank is proved to hold what all the outlets are rated to draw.
+### The money
 
-The rest is only tested, mostly against answers that were worked out by hand.
+- **The equipment's total is the price of just what's built.** The list names the fitted heater and no
+  other. (shopping.stet)
+- **A day pays once for its water, once for heating it and once for the tank's leak.** The water and its
+  heat are the morning's, plus your share for the evening. Heat is bought in the fitted heater's fuel
+  and at its efficiency, and not at all with no heater. Every line is at your rate, to the nearest
+  penny, with a half going up. (running_cost.stet)
+- **A fitted room heater is bought once, and run once on each Easter and October day, and never in
+  August.** That's four hours of electricity at its full load, and each row of your year goes by its
+  own season. With none, neither list has a line for it. (shopping.stet, running_cost.stet,
+  appraisal.stet)
 
-- When each camper comes and how long each stage takes, and so how many are served by ten. Their
-  stages and waits are also compared with a plain model of the queues, on generated sheds and fields.
-- How much water each outlet gets, its pressure, and how fast the cold tank refills.
-- How the cold climbs through the hot tank, and so just when its top cools.
-- The rest of the verdict, the power that the pump and the lights use in a day, the day's total cost,
-  and the warning that it's understated when showers are missed, lukewarm or weak.
-- That the suggestions are the best ones, and that "Find the cheapest that works" finds the cheapest.
-- That the page shows the right figures, charts and drawing, and saving, Undo and links. The page
-  does know which parts were asked for, so as to say why they're gone. Tests rule out each heater in
-  turn, a cold tank and a room heater, and read back the verdict, the drawing and the lists.
+### Your year
+
+- **Each row has the verdict and the day's cost that the same morning has when it's drawn,** with your
+  shed, supply and rates. (appraisal.stet, outcome.stet, morning.stet)
+- **The totals count every listed day exactly once.** The cost to own is the equipment once, plus your
+  years of running. The good showers come to one for each camper each day, unless a row falls short,
+  and then to fewer. (appraisal.stet)
+- **Adding, changing or removing a row leaves the rest of the year alone.** It's refused just when it
+  would break the limits on rows or days. (year.stet)
+
+### The suggestions and the searches
+
+- **None of them offers a heater or a cold tank that's ruled out.** (advice.stet, search.stet,
+  year_search.stet)
+- **A suggestion changes one part,** and gives the verdict and the extra price that you'd get by taking
+  it. It never changes your choice of room heater, or gets a fitted one ruled out. (advice.stet)
+- **No shed beats the one that "Find the best for my year" finds,** by the order under "Your year" above.
+  That's among the sheds that fit the cable with your timers, sink and room heater, and it finds one if
+  any heater fits. The room heater stays ruled out only if no shed could carry it. (year_search.stet,
+  search.stet)
+
+## What's only tested
+
+These are tested, mostly against answers that were worked out by hand. The rules above take them as
+they come. So the year's totals and its best shed, for example, are only as right as the good showers,
+the grumbling and the day's cost that go into them.
+
+- **The timing:** when each camper comes, how long they wait and how long each stage takes, and so how
+  many are served by ten. This is also compared with a plain model of the queues, on generated sheds
+  and fields.
+- **The flow and the hot tank:** how much water each outlet gets, its pressure, how fast the cold tank
+  refills, and just when the top of the hot tank cools.
+- **The rest of the verdict:** that every good shower is counted as one, that one with a long wait or
+  a rushed timer isn't, and how much grumbling there is.
+- **The rest of the day's cost:** the lines for the pump and the lights, adding up the lines, and
+  marking a cost as understated.
+- **The room heater:** that it leaves the water and the campers alone, and that None gives the figures
+  that it did before there were room heaters.
+- **"Find the cheapest that works":** that it finds the cheapest, and keeps your timers, sink and room
+  heater. That the suggestions are the best ones is only tested too.
+- **The page:** reading what you type, stopping a search, saving, Undo and links, and every figure,
+  sentence, chart and drawing that's shown, printed or downloaded. Tests rule out each heater in turn,
+  a cold tank and a room heater, and read back the verdict, the drawing and the lists.
+
+The proofs also take the equipment's watts, litres and prices as given. They don't rule out a panic,
+and say nothing of a morning that has one. That a step never draws more than a tenth of the hot tank is
+checked on every step, as it runs.
 
 The dark colours were only checked by eye, and so was the printout's layout, but for the chart's label.
 
