@@ -52,3 +52,70 @@ README.md already gives the first three as limits or rules.
 - **Should she be told if her saved design can't be read?** The page opens at the default and says nothing.
   The old text is kept in the browser, but the page can't bring it back. This was only seen by damaging the
   saved text by hand.
+
+## 2027-01-09, a second review, of commit da9c6ff
+
+Four bugs were found, all in the page and none in the model's sums. The two above weren't tried again.
+
+### What was tried
+
+This looked where the first review didn't. Touch and high contrast were Chromium's emulations of them, and
+no real phone was used.
+
+- Touch, high contrast, the keyboard, a phone on its side, and printing in dark mode or under a notice.
+- 3,000 random steps on the built page. After each, the tiles, the price, the day, the year and the campers'
+  table agreed with sums done apart from the program. 146 suggestions each gave what they promised.
+- Her own design with a second tab, a frozen tab, and Back and Forward. It was never lost. Also 261 Undos in
+  a row, and links that were cut short or had tracking added.
+- 5,000 random sheds, each again with a bigger tank, pipe or heater, or in August. More hot water made a
+  worse morning just once, with the LPG boiler and 210 L in place of 120 L. More water never weakened more showers.
+- 288 mornings of queues, and none had washing up left at ten without its cost being marked as understated.
+- The year's search in a hidden tab. It hadn't ended after four minutes, but did 2 seconds after the tab was
+  shown, so it isn't counted as a bug.
+
+### Bugs
+
+1. **On a touch screen, scrolling the page can change her water pipe, and the change is saved.**
+   - Input: at 390 × 800 with touch, open "The field". Put a finger on the "Water pipe" line, near its right
+     end and well away from the knob, and swipe straight up to scroll.
+   - Right: the page scrolls, and the pipe stays at 14 L/min, since she chose nothing.
+   - The page scrolled, and the pipe became 26 L/min, which outlasted a reload. "Find the best for my year"
+     then gave 3 cubicles and said that it "pleases everyone all year". On her real pipe, that shed gives
+     1,520 of 1,700.
+   - The charts do the same, and on a phone they lie between the first screen and the choices. One swipe up
+     from their right moved the clock from 7:59 to 9:33, and it stayed there when the shed was changed. README.md
+     says that the drawing shows the first lukewarm shower until she plays the morning or drags along the charts.
+   - A bare slider in Chromium does this too, so other browsers may differ.
+
+2. **Changing her own design in one tab wipes the Undo of a link's design in another.**
+   - Input: pick 3 cubicles. In a second tab, open `/?design={"shed":{"cubicles":1}}`, pick 5 min timers, set
+     electricity to 31 and press "Start again". In the first tab, pick eco heads. Go back to the second.
+   - Right: Undo brings back 1 cubicle, the timers and 31. README.md says that every change to the design can
+     be undone until a reload or until "another tab changes it", and that a link is open "in that tab alone".
+     Nothing changed the link's design, and "Start again" doesn't ask first because it can be undone.
+   - Undo was disabled, with no notice, and her changes to the link's design were lost.
+
+3. **In high contrast, nothing shows which choices are picked.**
+   - Input: open the page with forced colours on, as Windows' contrast themes set them.
+   - Right: the picked tile in each row stands out, as the picked tab and speed do.
+   - Under "The shed", the picked tiles looked just like the rest, in all eight groups. The black line that
+     marks the time on the charts turned white, on a near-white ground.
+
+4. **On a touch screen, the rows of "My year" are cut short.**
+   - Input: open the default design with touch, at a width of 360, 390 or 820.
+   - Right: "Easter", "3 a pitch" and "Busy". The year's ticket (commit 1875cda) says that the panel "has to
+     read well on a phone".
+   - The rows read "Easter, 3 a pi…, B…", "August, 4 a pi…, B…" and "Octo…, 2 a pi…, Lazy", even with half of
+     the tablet's width empty. With a mouse they're whole at 390, so narrowing the window doesn't show it.
+
+### For the owner to decide
+
+- **Should the plumber's sheet say how busy its morning was?** Pick eco heads, the LPG instant and Lazy. The
+  download opens with "All 20 campers get a good shower", and doesn't say that this morning is a lazy one.
+  Its August row, with the same 20 campers at Busy, has 11 of 20.
+- **Should the download give her rates?** The printout has them and the evening's share, and the download has
+  neither. So its "Water, 1,260 L" doesn't show that a third of that is a guess for the evening.
+- **Does a shed "please everyone" if its hot tap runs cool?** With 1 on each pitch and Rush, the cheapest shed
+  has a 120 L tank, and the last camper washes up at 30 °C. Nothing warns of it, since only showers are judged.
+- **Should a double click on a row's × remove two rows?** On the first row, it removes Easter and then
+  August, which has moved under the pointer. Undo brings them back.
