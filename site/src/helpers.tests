@@ -1,4 +1,4 @@
-import test_tabs { BrowserTab, css, open_tab }
+import test_tabs { BrowserTab, css, open_blank_tab, open_tab }
 
 // A morning that's small enough to work out by hand. Five campers rush for one cubicle, at 6 litres
 // a minute, and there's no sink.
@@ -32,6 +32,14 @@ pub fn open_weak_morning() -> BrowserTab {
   tab = open_small_morning()
   for choice in ["Cubicles: 2", "Shower heads: Drench", "Hot tank: 500 L"] { tab.click(choice) }
 
+  tab
+}
+
+pub fn open_on_touch_screen(width: Int) -> BrowserTab {
+  tab = open_blank_tab()
+  tab.add_touch_screen()
+  tab.resize(width, 800)
+  tab.visit("/")
   tab
 }
 
