@@ -71,3 +71,49 @@ test "a tap or a sideways drag sets a slider, and each is one step to undo" {
     expect shows_flow(tab, flow)
   }
 }
+
+// All that a change to the design or the clock would show in.
+fn state(tab: BrowserTab) -> (Text?, Bool, Text) {
+  (tab.stored(:local, "shower-block"), tab.is_disabled("Undo"), tab.texts(css(".transport"))[0])
+}
+
+// A finger may slip sideways as it lands, and then stray by nearly as much as it rises or falls.
+test "no swipe that's more upright than level sets a slider, however crooked" {
+  set_time_limit(120s)
+  (slider, down) = (each(pipe, charts), each(-60.0, 60.0))
+  tab = open_on_touch_screen(390)
+  tab.tap("The field")
+  before = (state(tab), tab.value(slider))
+  swipes: List<List<(F64, F64)>> = [
+    [(-56.0, down)],
+    [(56.0, down)],
+    [(-12.0, 0.0), (-12.0, down)],
+    [(12.0, 0.0), (0.0, down)],
+    [(0.0, down), (-60.0, down), (60.0, 0.0)],
+  ]
+  for share in [0.2, 0.8] {
+    for moves in swipes {
+      _ = stroke(tab, slider, share, moves)
+      expect (state(tab), tab.value(slider)) == before
+    }
+  }
+}
+
+test "a swipe changes neither the design nor the clock, whichever control it starts on" {
+  set_time_limit(120s)
+  (form, part) = each(("The shed", ".forms"), ("The field", ".forms"), ("The shed", ".results"))
+  tab = open_on_touch_screen(390)
+  tab.tap(form)
+  before = state(tab)
+  controls = css("{part} :is(input, select, button, summary)")
+  for at in 0..tab.bounding_boxes(controls).size {
+    // This brings it clear of the drawing, which stays at the top of the window.
+    tab.scroll_by(css("body"), 0.0, tab.bounding_boxes(controls)[at].y - 500.0)
+    (control, page) = (tab.bounding_boxes(controls)[at], tab.bounding_box(css("body")))
+    (x, y) = (control.x + control.width * 0.8, control.y + control.height / 2.0 - page.y)
+    tab.finger_down(css("body"), x, y)
+    tab.finger_move(css("body"), x, y + if at % 2 == 0 { 40.0 } else { -40.0 })
+    tab.finger_up()
+    expect state(tab) == before
+  }
+}
