@@ -21,6 +21,9 @@ It's written in Stet, whose pages are experimental. It has only been tried in Ch
 5. Under **My year**, list the kinds of morning that you get, and have it find the best shed for them.
 6. Print or download the equipment list and the running costs, or copy a link for your plumber.
 
+Scrolling never changes the design or the clock. A finger sets the pipe or the time by a tap or a
+sideways drag, and not by a swipe up or down, or by the touch that stops the page gliding.
+
 The design is kept in the browser, and every change can be undone until the page is reloaded or
 another tab changes it. A link opens beside your own design, in that tab alone, and only replaces
 yours if you choose to keep it. Designs that were saved or linked by an earlier version still open.
@@ -164,6 +167,8 @@ the grumbling and the day's cost that go into them.
 - **The page:** reading what you type, stopping a search, saving, Undo and links, and every figure,
   sentence, chart and drawing that's shown, printed or downloaded. Tests rule out each heater in turn,
   a cold tank and a room heater, and read back the verdict, the drawing and the lists.
+- **Scrolling:** a finger swipes from every control, and crookedly over both sliders. This is Chromium's
+  emulation of a touch screen, and not a real phone. Stopping a gliding page was only tried by hand.
 
 The proofs also take the equipment's watts, litres and prices as given. They don't rule out a panic,
 and say nothing of a morning that has one. That a step never draws more than a tenth of the hot tank is

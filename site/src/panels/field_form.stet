@@ -4,6 +4,7 @@ import ../rules/choices { Cable, Field, Hookup, Hookups, Pace, Party, Season, pa
 import ../rules/clock { ticks_a_minute, time_of_day }
 import ./heaters { CableMeter }
 import ./picker { Option, Picker }
+import ./slider { Slider }
 
 const hookup_counts: List<Hookups> = [0, 1, 2, 3, 4, 5]
 
@@ -18,13 +19,12 @@ view Supply() {
   <div class="picker">
     <label class="slider">
       <span>"Water pipe" <output>"{field.pipe_flow} L/min"</output></span>
-      <input
-        type="range"
+      <Slider
         aria-label="Water pipe"
         min="4"
         max="30"
-        value={field.pipe_flow}
-        on.input={design.set_pipe_flow(value)}
+        amount={field.pipe_flow}
+        on.set={design.set_pipe_flow(value)}
         on.pointerdown={design.end_slide()}
         on.blur={design.end_slide()}
       />

@@ -1,4 +1,4 @@
-import test_tabs { BrowserTab, css, wait }
+import test_tabs { BoundingBox, BrowserTab, css, wait }
 import ../helpers { open_on_touch_screen, year_totals }
 
 with test_tabs
@@ -13,10 +13,16 @@ fn shows_flow(tab: BrowserTab, flow: Int) -> Bool {
   tab.texts(css("output")) == ["{flow} L/min"] and tab.value(pipe) == "{flow}"
 }
 
+// This leaves a finger room, and is clear of the drawing, which stays at the top of the window.
+fn scroll_to_middle(tab: BrowserTab, control: BoundingBox) {
+  tab.scroll_by(css("body"), 0.0, control.y - 500.0)
+}
+
 // Puts a finger `share` of the way along a slider, takes it through each of `moves`, which are
 // pixels right and down from there, and lifts it. Returns how far the page scrolled meanwhile.
 fn stroke(tab: BrowserTab, slider: Str, share: F64, moves: [(F64, F64)]) -> F64 {
   size = tab.bounding_box(slider)
+  scroll_to_middle(tab, size)
   (x, y) = (size.width * share, size.height / 2.0)
   tab.finger_down(slider, x, y)
   began = tab.bounding_box(slider)
@@ -72,6 +78,20 @@ test "a tap or a sideways drag sets a slider, and each is one step to undo" {
   }
 }
 
+test "after a swipe or a touch that's interrupted, the keys and the mouse still set a slider" {
+  tab = open_on_touch_screen(390)
+  tab.tap("The field")
+  _ = stroke(tab, pipe, 0.9, [(0.0, -60.0)])
+  tab.press_in(pipe, "right")
+  expect shows_flow(tab, 15)
+
+  tab.finger_down(pipe, 30.0, 12.0)
+  tab.cancel_touch()
+  expect shows_flow(tab, 15)
+  tab.click(pipe)
+  expect shows_flow(tab, 17)
+}
+
 // All that a change to the design or the clock would show in.
 fn state(tab: BrowserTab) -> (Text?, Bool, Text) {
   (tab.stored(:local, "shower-block"), tab.is_disabled("Undo"), tab.texts(css(".transport"))[0])
@@ -107,8 +127,7 @@ test "a swipe changes neither the design nor the clock, whichever control it sta
   before = state(tab)
   controls = css("{part} :is(input, select, button, summary)")
   for at in 0..tab.bounding_boxes(controls).size {
-    // This brings it clear of the drawing, which stays at the top of the window.
-    tab.scroll_by(css("body"), 0.0, tab.bounding_boxes(controls)[at].y - 500.0)
+    scroll_to_middle(tab, tab.bounding_boxes(controls)[at])
     (control, page) = (tab.bounding_boxes(controls)[at], tab.bounding_box(css("body")))
     (x, y) = (control.x + control.width * 0.8, control.y + control.height / 2.0 - page.y)
     tab.finger_down(css("body"), x, y)

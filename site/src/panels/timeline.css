@@ -41,7 +41,7 @@ svg { width: 100%; height: 100%; background: color-mix(in srgb, var(--muted) 60%
 .marker.is-late span { left: auto; right: 0.3rem }
 
 /* The slider overhangs by half its thumb, so that the thumb's middle spans just the charts. */
-input { position: absolute; inset: 0 -8px; width: calc(100% + 16px); height: 100%; margin: 0; opacity: 0; cursor: ew-resize; touch-action: pan-y }
+.scrubber { position: absolute; inset: 0 -8px; width: calc(100% + 16px); height: 100%; margin: 0; opacity: 0; cursor: ew-resize; touch-action: pan-y }
 
 .hours { position: relative; grid-column: 2; height: 1.5rem }
 .hours span { position: absolute; top: 0.4rem; translate: -50%; font-size: 0.75rem; color: var(--muted-foreground) }

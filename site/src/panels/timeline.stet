@@ -4,6 +4,7 @@ import ../design
 import ../playback
 import ../rules/clock { last_tick, ticks_a_minute, time_of_day }
 import ./lanes { Lane }
+import ./slider { Slider }
 
 fn across(tick: Int) -> F64 { F64(tick) * 100.0 / F64(last_tick) }
 
@@ -30,14 +31,14 @@ pub view Timeline() {
         </div>
       }
       <div class="playhead" style.left="{across(playback.tick)}%"></div>
-      <input
-        type="range"
+      <Slider
+        class="scrubber"
         aria-label="Time of day"
         aria-valuetext={time_of_day(playback.tick)}
         min="0"
         max={last_tick / ticks_a_minute}
-        value={playback.tick / ticks_a_minute}
-        on.input={playback.go_to(value * ticks_a_minute)}
+        amount={playback.tick / ticks_a_minute}
+        on.set={playback.go_to(value * ticks_a_minute)}
       />
     </div>
     <div class="hours" aria-hidden="true">
