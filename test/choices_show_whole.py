@@ -1,16 +1,26 @@
 #!/usr/bin/env -S python3 -B
-"""No drop-down list cuts its choice short. Only measuring the words shows that."""
+"""No drop-down list cuts a choice short, at any width. Only measuring the words shows that."""
 from chromium import open_tab
 
-# Each list's choice, with "…" after it if there isn't room for it.
-SHOWN = """() => [...document.querySelectorAll("#year select")].map(list => {
+OPEN_SECTIONS = """() => document.querySelectorAll("details").forEach(it => it.open = true)"""
+
+# For each list that's on show, its choice, and those of its options that it has no room for.
+LISTS = """() => [...document.querySelectorAll("select")].filter(it => it.checkVisibility()).map(list => {
   const style = getComputedStyle(list)
   const pen = new OffscreenCanvas(1, 1).getContext("2d")
   pen.font = `${style.fontWeight} ${style.fontSize} ${style.fontFamily}`
   const room = list.clientWidth - parseFloat(style.paddingLeft) - parseFloat(style.paddingRight)
-  const words = list.selectedOptions[0].text
-  return pen.measureText(words).width <= room ? words : words + "…"
+  const options = [...list.options].map(option => option.text)
+  return [options[list.selectedIndex], options.filter(words => pen.measureText(words).width > room)]
 })"""
+
+# Whether the page scrolls sideways, or one of the year's controls sticks out of its panel.
+SPILLS = """() => {
+  const edge = document.querySelector("#year").getBoundingClientRect().right
+  const controls = [...document.querySelectorAll("#year :is(select, input, button)")]
+  return document.documentElement.scrollWidth > document.documentElement.clientWidth
+    || controls.some(it => it.getBoundingClientRect().right > edge)
+}"""
 
 STARTING_YEAR = [
     "Easter", "3 a pitch", "Busy",
@@ -18,8 +28,14 @@ STARTING_YEAR = [
     "October", "2 a pitch", "Lazy",
 ]
 
-with open_tab(has_touch=True) as tab:
-    for width in [320, 360, 390, 820]:
-        tab.resize(width, 800)
-        shown = tab.run(SHOWN)
-        assert shown == STARTING_YEAR, f"At a width of {width}, the year reads {shown}"
+for has_touch in [True, False]:
+    with open_tab(has_touch) as tab:
+        tab.run(OPEN_SECTIONS)
+        for width in [*range(320, 420, 10), *range(420, 1460, 20)]:
+            tab.resize(width, 800)
+            where = f"At a width of {width}, with {'touch' if has_touch else 'a mouse'}"
+            lists = tab.run(LISTS)
+            assert [choice for choice, _ in lists[:9]] == STARTING_YEAR, f"{where}, it shows {lists}"
+            cut_short = sorted({words for _, too_long in lists for words in too_long})
+            assert not cut_short, f"{where}, there's no room for {cut_short}"
+            assert not tab.run(SPILLS), f"{where}, something spills sideways"
