@@ -8,6 +8,7 @@ It's written in Stet, whose pages are experimental. It has only been tried in Ch
 
     stet run --watch    # serves it at http://127.0.0.1:8080
     stet test           # runs the tests, some of which need Chromium
+    stet test --scripts # also runs those in test/, which need Python too
     stet prove          # proves the claims
     stet release        # writes the site to site/dist
 
@@ -40,6 +41,7 @@ yours if you choose to keep it. Designs that were saved or linked by an earlier 
 - "Find the best for my year" chooses among the same sheds as "Find the cheapest that works". It takes
   the most good showers, then the least grumbling over all the days, then the lowest cost to own, and
   then the lowest price. Any change to the design stops it.
+- Every choice in a row shows whole, at any width from 320 pixels up.
 - The year is saved, linked, undone and reset with the rest of the design. A design from before there
   were years opens with the starting one.
 
@@ -169,6 +171,8 @@ the grumbling and the day's cost that go into them.
   a cold tank and a room heater, and read back the verdict, the drawing and the lists.
 - **Scrolling:** a finger swipes from every control, and crookedly over both sliders. This is Chromium's
   emulation of a touch screen, and not a real phone. Stopping a gliding page was only tried by hand.
+- **The width of the choices:** a script measures the words in every drop-down list, with touch and
+  with a mouse, at widths from 320 to 1440.
 
 The proofs also take the equipment's watts, litres and prices as given. They don't rule out a panic,
 and say nothing of a morning that has one. That a step never draws more than a tenth of the hot tank is
@@ -196,7 +200,7 @@ The dark colours were only checked by eye, and so was the printout's layout, but
 
 ## The code
 
-It's all in site/src.
+It's in site/src. The scripts in test/ drive Chromium themselves, to see what Stet's page tests can't.
 
 | Where | What |
 |-|-|
