@@ -203,6 +203,40 @@ test "someone with no design of their own keeps the link's" {
   expect tab.is_checked("Cubicles: 1") and tab.count(css(".link-notice")) == 0
 }
 
+// Chromium's Back and Forward bring a page back from memory, just as it was left. Asking for a
+// layout moves a test there.
+fn open_in_chromium() -> BrowserTab {
+  tab = open_tab("/")
+  _ = tab.bounding_box(css("html"))
+  tab
+}
+
+test "after Back from one link to another, a reload keeps the design and its changes" {
+  tab = open_in_chromium()
+  tab.click("Cubicles: 3")
+  tab.visit(`/?design={"shed":{"cubicles":1}}`)
+  tab.click("Timers: 5 min")
+  tab.visit(`/?design={"shed":{"cubicles":4}}`)
+  tab.back()
+  expect tab.is_checked("Cubicles: 1") and tab.is_checked("Timers: 5 min")
+  tab.reload()
+  expect tab.is_checked("Cubicles: 1") and tab.is_checked("Timers: 5 min")
+  tab.click("Back to mine")
+  expect tab.is_checked("Cubicles: 3") and tab.is_checked("Timers: None")
+}
+
+test "after Back from a link to her own design, a reload keeps hers" {
+  tab = open_in_chromium()
+  tab.click("Cubicles: 3")
+  tab.visit(`/?design={"shed":{"cubicles":1}}`)
+  tab.back()
+  tab.click("Timers: 5 min")
+  expect tab.is_checked("Cubicles: 3") and tab.count(css(".link-notice")) == 0
+  tab.reload()
+  expect tab.is_checked("Cubicles: 3") and tab.is_checked("Timers: 5 min")
+  expect tab.count(css(".link-notice")) == 0
+}
+
 type Dabble = follow(Choices) | pick(Cubicles) | slide(PipeFlow) | start_again | reload
 type Dabbles = List<Dabble> where it.size <= 5
 
