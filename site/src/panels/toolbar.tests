@@ -237,6 +237,50 @@ test "after Back from a link to her own design, a reload keeps hers" {
   expect tab.count(css(".link-notice")) == 0
 }
 
+type Move = back | forward | refresh
+
+const journeys: List<List<Move>> = [
+  [:back],
+  [:back, :back],
+  [:back, :back, :forward],
+  [:refresh, :back],
+  [:back, :refresh, :forward],
+]
+
+// The design, whether it's a link's, and how many sections are open.
+fn on_show(tab: BrowserTab) -> (List<Text>, Int, Int) {
+  picked = tab.texts(css(".tile:has(:checked)"))
+  (picked, tab.count(css(".link-notice")), tab.count(css("details[open]")))
+}
+
+test "wherever Back and Forward lead, a reload keeps what's on show, and her own design is safe" {
+  set_time_limit(120s)
+  keep = "Keep this in place of mine"
+  last_step = each("Timers: 7 min", "Back to mine", keep, "How it's worked out")
+  tab = open_in_chromium()
+  tab.click("Cubicles: 3")
+  for (cubicles, step) in [(1, "Timers: 5 min"), (4, last_step)] {
+    tab.visit("/?design=" + json.fill(`{"shed":{"cubicles":?}}`, cubicles))
+    tab.click(step)
+  }
+
+  for move in each(journeys) {
+    match move {
+      :back => tab.back()
+      :forward => tab.forward()
+      :refresh => tab.reload()
+    }
+  }
+
+  shown = on_show(tab)
+  tab.reload()
+  expect on_show(tab) == shown
+
+  if tab.is_visible("Back to mine") { tab.click("Back to mine") }
+  expect tab.is_checked(if last_step == keep { "Cubicles: 4" } else { "Cubicles: 3" })
+  expect tab.is_checked("Timers: None")
+}
+
 type Dabble = follow(Choices) | pick(Cubicles) | slide(PipeFlow) | start_again | reload
 type Dabbles = List<Dabble> where it.size <= 5
 
