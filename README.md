@@ -27,7 +27,10 @@ sideways drag, and not by a swipe up or down, or by the touch that stops the pag
 
 The design is kept in the browser, and every change can be undone until the page is reloaded or
 another tab changes it. A link opens beside your own design, in that tab alone, and only replaces
-yours if you choose to keep it. Designs that were saved or linked by an earlier version still open.
+yours if you choose to keep it. A reload keeps the design that's on show, with your changes, even after
+the browser's Back or Forward. Those show the design that was on that page if the browser still has it
+in memory, and otherwise the tab's latest. Designs that were saved or linked by an earlier version
+still open.
 
 ## Your year
 
@@ -166,9 +169,9 @@ the grumbling and the day's cost that go into them.
   that it did before there were room heaters.
 - **"Find the cheapest that works":** that it finds the cheapest, and keeps your timers, sink and room
   heater. That the suggestions are the best ones is only tested too.
-- **The page:** reading what you type, stopping a search, saving, Undo and links, and every figure,
-  sentence, chart and drawing that's shown, printed or downloaded. Tests rule out each heater in turn,
-  a cold tank and a room heater, and read back the verdict, the drawing and the lists.
+- **The page:** reading what you type, stopping a search, saving, Undo, links, Back and Forward, and
+  every figure, sentence, chart and drawing that's shown, printed or downloaded. Tests rule out each
+  heater in turn, a cold tank and a room heater, and read back the verdict, the drawing and the lists.
 - **Scrolling:** a finger swipes from every control, and crookedly over both sliders. This is Chromium's
   emulation of a touch screen, and not a real phone. Stopping a gliding page was only tried by hand.
 - **The width of the choices:** a script measures the words in every drop-down list, with touch and

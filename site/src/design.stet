@@ -102,3 +102,13 @@ fn follow_other_tab() {
   @was_sliding = false
   @history.clear()
 }
+
+// Back or Forward can bring this page back as it was left, after another page in the tab has saved
+// its own link. A reload has to find the one that's on show.
+task save_link_on_return {
+  loop {
+    await Window.wait_for(["pageshow"])
+    @saved_link.read_again()
+    if @saved_link.value != @designs.linked { @saved_link.set(@designs.linked) }
+  }
+}
