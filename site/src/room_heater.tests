@@ -133,6 +133,18 @@ test "one that would overload the cable is ruled out, and comes back with the po
   expect price(tab) == "£2,120" and its_figures(tab, "#running-cost") == ["8.0 kWh", "£2.16"]
 }
 
+// Both 1,000 W and what's left come to 4.3 A.
+test "when it misses by too little to show in amps, the reason is in watts" {
+  reason = "The 1 kW room heater is ruled out. It needs 1,000 W, and the hookups and the rest of the shed leave"
+  tab = open_and_click(["Room heater: 1 kW", "Heater: 6 kW immersion", "Cold tank: 100 L"])
+  expect tab.texts(css(".verdict .alert")) == ["{reason} 990 W."]
+  for step in ["Cold tank: None", "The field", "Pitches with a hookup: 2", "Each hookup: 16 A"] {
+    tab.click(step)
+  }
+
+  expect tab.texts(css(".verdict .alert")) == ["{reason} 980 W."]
+}
+
 test "a link can't add one to a cable that's overloaded, and None forgets it" {
   tab = open_tab(`/?design={"shed":{"room_heater":"one_kw"},"field":{"hookup":"amps_16"}}`)
   expect tab.texts(css(".verdict .alert"))[1..]
