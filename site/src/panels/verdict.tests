@@ -1,6 +1,8 @@
+import json
 import test_tabs { css, open_tab, role }
 import ../helpers { open_small_morning, open_weak_morning }
-import ../rules/choices { Cable, Hookup }
+import ../rules/choices { Cable, Choices, Field, Hookup, Shed }
+import ../rules/equipment { ColdTank, Heater, RoomHeater }
 
 with test_tabs
 
@@ -104,5 +106,59 @@ test "on every tight supply, the pump is blamed just when it doesn't fit, and ne
   expect tab.texts(css(".verdict .alert")).any(said => said.contains("pump")) == (spare_amps < 3)
   for litres in [100, 250, 500] {
     expect tab.is_disabled("Cold tank: {litres} L") == (spare_amps < 3)
+  }
+}
+
+// One design for each way that a part can miss the cable by under an amp.
+fn near_misses() -> List<Choices> {
+  var found = Map<(Int, Int), Choices>()
+  for field in every_supply() {
+    for shed in every_load() {
+      var left = (field.cable.amps - field.hookups * field.hookup.amps) * 230 - 150
+      pump = if shed.cold_tank == :no_tank { 0 } else { 450 }
+      for needed in [pump, shed.heater.load, shed.room_heater.load] {
+        if 0 <= left < needed < left + 230 { found[(needed, left)] = Choices { shed, field } }
+        if needed <= left { left -= needed }
+      }
+    }
+  }
+
+  found.values()
+}
+
+fn every_supply() -> List<Field> {
+  Cable.all.flat_map(cable => Hookup.all.flat_map(hookup => {
+    List.filled_by(6, hookups => Field { cable, hookup, hookups, party: 1 })
+  }))
+}
+
+fn every_load() -> List<Shed> {
+  Heater.all.flat_map(heater => [ColdTank.no_tank, :small].flat_map(cold_tank => {
+    RoomHeater.all.map(room_heater => Shed { heater, cold_tank, room_heater })
+  }))
+}
+
+// Each figure in amps or watts, with its unit.
+fn power_figures(sentence: Str) -> List<(F64, Text)> {
+  plain = "{sentence} ".replace(",", "").replace(". ", " ")
+  words = plain.words().list()
+  var found = List<(F64, Text)>()
+  for at in 1..words.size {
+    if words[at] is "A" | "W" {
+      found.push((words[at - 1].to_float() else continue, words[at]))
+    }
+  }
+
+  found
+}
+
+test "however narrowly a part is ruled out, what it needs reads as more than what's left" {
+  set_time_limit(120s)
+  tab = open_tab("/?design={json.encode(each(near_misses()))}")
+  reasons = tab.texts(css(".verdict .alert"))
+  expect not reasons.is_empty()
+  for reason in reasons {
+    [needed, left] = power_figures(reason) else panic("there aren't two figures in: {reason}")
+    expect needed.0 > left.0 and needed.1 == left.1
   }
 }
