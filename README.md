@@ -60,6 +60,8 @@ still open.
 - It's judged last, beside the pump and the heater that stay, so it never costs you your hot water. One
   that's ruled out isn't bought, run or drawn. The page and the plumber's sheet say why, and it comes
   back if the power does.
+- When the page gives two figures for why it or any other part is ruled out, what it needs reads as more
+  than what's left. They're in amps, or both in watts if they'd read the same in amps.
 - The suggestions and both searches never change your choice of it. No suggestion would get a fitted one
   ruled out, and the searches only try sheds that leave it enough power. If the hookups and the lights
   alone leave too little, they search as if you had none, and it stays remembered.
@@ -172,6 +174,8 @@ the grumbling and the day's cost that go into them.
 - **The page:** reading what you type, stopping a search, saving, Undo, links, Back and Forward, and
   every figure, sentence, chart and drawing that's shown, printed or downloaded. Tests rule out each
   heater in turn, a cold tank and a room heater, and read back the verdict, the drawing and the lists.
+- **The two figures in a reason:** they're read back for each way that a pump, a heater or a room heater
+  can miss the cable by under an amp.
 - **Scrolling:** a finger swipes from every control, and crookedly over both sliders. This is Chromium's
   emulation of a touch screen, and not a real phone. Stopping a gliding page was only tried by hand.
 - **The width of the choices:** a script measures the words in every drop-down list, with touch and

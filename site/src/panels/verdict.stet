@@ -5,7 +5,7 @@ import ../rules/equipment { pump_load }
 import ../rules/outcome { Complaint, Outcome }
 import ../rules/running_cost { total_pence }
 import ../rules/shopping { total_price }
-import ../words { amps, bar, headline, minutes, pounds, pounds_and_pence }
+import ../words { amps, bar, headline, minutes, pounds, pounds_and_pence, shortfall }
 
 pub view Verdict() {
   verdict = design.verdict
@@ -66,7 +66,8 @@ view TankRuledOut() {
     if spare < 0 {
       "The {wanted.litres} L cold tank is ruled out, since the cable is {amps(-spare)} over without its pump."
     } else {
-      "The {wanted.litres} L cold tank is ruled out. Its pump needs {amps(pump_load)}, and the hookups and lights leave {amps(spare)}."
+      (needed, left) = shortfall(pump_load, spare)
+      "The {wanted.litres} L cold tank is ruled out. Its pump needs {needed}, and the hookups and lights leave {left}."
     }
   </p>
 }
@@ -81,7 +82,8 @@ view HeaterRuledOut() {
     if spare < 0 {
       "Every heater is ruled out, since the cable is {amps(-spare)} over without one. It needs fewer or smaller hookups, or a bigger cable."
     } else {
-      "The {wanted.label} is ruled out. It needs {amps(wanted.load)}, and the cable has {amps(spare)} left. The showers run cold until you pick another heater or free some power."
+      (needed, left) = shortfall(wanted.load, spare)
+      "The {wanted.label} is ruled out. It needs {needed}, and the cable has {left} left. The showers run cold until you pick another heater or free some power."
     }
   </p>
 }
@@ -97,7 +99,8 @@ view RoomHeaterRuledOut() {
     if spare < 0 {
       "The {wanted.label} room heater is ruled out, since the cable is {amps(-spare)} over without it."
     } else {
-      "The {wanted.label} room heater is ruled out. It needs {amps(wanted.load)}, and the hookups and the rest of the shed leave {amps(spare)}."
+      (needed, left) = shortfall(wanted.load, spare)
+      "The {wanted.label} room heater is ruled out. It needs {needed}, and the hookups and the rest of the shed leave {left}."
     }
   </p>
 }
