@@ -107,6 +107,21 @@ test "it counts against the cable, even in August" {
     == ["The 63 A cable has 32.3 A left for a heater. The room heater takes 8.7 A of that."]
 }
 
+test "the electrician is asked about both heaters, on the page, in print and in the download" {
+  (heater, room_heater, load) = each(
+    ("3 kW immersion", "2 kW", "21.7"),
+    ("3 kW immersion", "1 kW", "17.4"),
+    ("LPG instant", "2 kW", "9.0"),
+  )
+  tab = open_and_click(["Room heater: {room_heater}", "Heater: {heater}", "Download"])
+  tab.set_printing(each(false, true))
+  for sheet in [tab.texts(css("#questions"))[0], tab.downloads()[0].text()] {
+    expect sheet.contains("Will an electrician pass {load} A of heating over this length of cable?")
+    expect not sheet.contains(" A heater")
+    expect sheet.contains("Where can the flue") == (heater == "LPG instant")
+  }
+}
+
 // A 6 kW immersion leaves 1,440 W.
 test "one that would overload the cable is ruled out, and comes back with the power" {
   tab = open_and_click([
@@ -124,6 +139,7 @@ test "one that would overload the cable is ruled out, and comes back with the po
     expect sheet.contains("The 2 kW room heater that I chose is ruled out")
   }
 
+  expect tab.has_text(css("#questions"), "pass a 26.1 A heater over")
   expect price(tab) == "£2,050" and its_figures(tab, "#running-cost").is_empty()
   expect tab.texts(css(".load")) == ["63 A cable, carrying 56.7 A with everything on"]
 
