@@ -1,4 +1,5 @@
-import ./rules/choices { Field, Shed }
+import ./rules/choices { Cable, Field, Shed }
+import ./rules/equipment { Heater, RoomHeater }
 import ./rules/morning { Morning }
 import ./rules/outcome { outcome, try_out }
 
@@ -19,6 +20,23 @@ test "the plumber is asked about the heater that's fitted, and not one that's ru
   ]
   expect heater_questions(Shed { heater: each(:immersion_9, :instant_11) })
     == ["The heater that I wanted is ruled out. What would a bigger cable cost?"]
+}
+
+// The smaller cables rule out one heater or both. The hookups and the lights take 7,050 W.
+test "a fitted room heater has all the heating's load asked about, and changes no other question" {
+  field = Field { cable: each(Cable.all) }
+  shed = Shed { heater: each(Heater.all), room_heater: each(RoomHeater.all) }
+  plan = Plan(shed, field)
+  unheated = questions(Plan(Shed { ..shed, room_heater: :unheated }, field))
+  if not plan.shed.has_room_heater() {
+    expect questions(plan) == unheated
+    return
+  }
+
+  expect questions(plan).filter(it => it.contains("electrician"))
+    == ["Will an electrician pass {amps(plan.load() - 7050)} of heating over this length of cable?"]
+  expect questions(plan).filter(it => not it.contains("electrician"))
+    == unheated.filter(it => not it.contains("electrician"))
 }
 
 // Alun comes at 7:20 and undresses for a minute, and Elin waits 9 minutes 10.
