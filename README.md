@@ -62,6 +62,8 @@ still open.
   back if the power does.
 - When the page gives two figures for why it or any other part is ruled out, what it needs reads as more
   than what's left. They're in amps, or both in watts if they'd read the same in amps.
+- While one is fitted, the plumber's sheet asks whether an electrician will pass all of the heating. That's
+  the room heater plus any fitted water heater, LPG included.
 - The suggestions and both searches never change your choice of it. No suggestion would get a fitted one
   ruled out, and the searches only try sheds that leave it enough power. If the hookups and the lights
   alone leave too little, they search as if you had none, and it stays remembered.

@@ -105,6 +105,16 @@ fn day_summary(day: Day) -> Text {
     + "longest wait {minutes(day.verdict.longest_wait)}, day's cost {day_cost(day)}"
 }
 
+// An LPG heater by itself takes too little to ask about.
+fn load_to_pass(built: Plan) -> Text? {
+  if built.shed.has_room_heater() {
+    return "{amps(built.shed.room_heater.load + (built.heater?.load else 0))} of heating"
+  }
+
+  heater = try built.heater
+  if heater.burns_gas() { none } else { "a {amps(heater.load)} heater" }
+}
+
 pub fn questions(built: Plan) -> List<Text> {
   var asked: List<Text> = [
     "Does the pipe really give {built.field.pipe_flow} litres a minute, and stand at 3 bar, while the farm is using water too?",
@@ -113,14 +123,15 @@ pub fn questions(built: Plan) -> List<Text> {
     asked.push("The heater that I wanted is ruled out. What would a bigger cable cost?")
   }
 
+  if load_to_pass(built) is some(load) {
+    asked.push("Will an electrician pass {load} over this length of cable?")
+  }
+
   if built.heater is some(heater) {
-    asked.push(
-      if heater.burns_gas() {
-        "Where can the flue and the bottles go, and are you Gas Safe registered for LPG?"
-      } else {
-        "Will an electrician pass a {amps(heater.load)} heater over this length of cable?"
-      }
-    )
+    if heater.burns_gas() {
+      asked.push("Where can the flue and the bottles go, and are you Gas Safe registered for LPG?")
+    }
+
     if heater.is_instant() {
       asked.push("Will the heater still start when the pressure is at its lowest?")
     }
