@@ -40,10 +40,40 @@ def click(tab, selector):
     tab.run("selector => document.querySelector(selector).click()", selector)
 
 
+def expect_just_the_picks(tab):
+    """Of all the controls, those stand out that a screen reader would call picked."""
+    picked = ":is(:has(:checked), [aria-selected=true], [aria-pressed=true], [aria-current=true])"
+    controls = ":is(.tile, button):not(:disabled, :disabled *, details *, .picture *)"
+    words = "selector => [...document.querySelectorAll(selector)].map(it => it.innerText.split('\\n')[0])"
+    expect(tab, controls, tab.run(words, controls + picked))
+
+
+def expect_the_time_anywhere(tab):
+    slide = """minutes => {
+      const slider = document.querySelector("[aria-label='Time of day']")
+      slider.value = minutes
+      slider.dispatchEvent(new Event("input", { bubbles: true }))
+    }"""
+    for minutes in [0, 90, 150]:
+        tab.run(slide, minutes)
+        expect(tab, ".playhead", [""])
+
+
 for theme in ["light", "dark"]:
     with open_tab(media={"forced-colors": "active", "prefers-color-scheme": theme}) as tab:
-        tab.resize(1280, 1400)
+        tab.resize(1280, 2400)
         expect(tab, ".tile", ["2", "Standard", "None", "3 kW immersion", "210 L", "None", "Hot tap", "None"])
         expect(tab, ".playhead", [""])
+        expect_the_time_anywhere(tab)
+
+        # The focus is on a tile that isn't picked, and the room heater that she picks is ruled out.
+        for choice in ["Room heater: 2 kW", "Heater: 6 kW immersion", "Timers: 5 min"]:
+            click(tab, f"[aria-label='{choice}']")
+        tab.run("""() => document.querySelector("[name=cubicles]").focus({ focusVisible: true })""")
+        assert tab.run("""() => document.querySelector(".tile:has(:focus-visible)").innerText""") == "1"
+        expect(tab, ".tile:is(:has(:focus-visible), .ruled-out)", [])
+        expect_just_the_picks(tab)
+
         click(tab, "[role=tab]:last-of-type")
         expect(tab, ".tile", ["63 A", "5", "6 A", "4", "Busy", "August"])
+        expect_just_the_picks(tab)
