@@ -25,6 +25,8 @@ It's written in Stet, whose pages are experimental. It has only been tried in Ch
 Scrolling never changes the design or the clock. A finger sets the pipe or the time by a tap or a
 sideways drag, and not by a swipe up or down, or by the touch that stops the page gliding.
 
+In high contrast, the picked tiles and the line that marks the time take the theme's own colours.
+
 The design is kept in the browser, and every change can be undone until the page is reloaded or
 another tab changes it. A link opens beside your own design, in that tab alone, and only replaces
 yours if you choose to keep it. A reload keeps the design that's on show, with your changes, even after
@@ -182,6 +184,8 @@ the grumbling and the day's cost that go into them.
   emulation of a touch screen, and not a real phone. Stopping a gliding page was only tried by hand.
 - **The width of the choices:** a script measures the words in every drop-down list, with touch and
   with a mouse, at widths from 320 to 1440.
+- **High contrast:** a script reads the screen's pixels in Chromium's light and dark forced colours. Just
+  the picked controls stand out, and so does the time's line. The cable's bar was only checked by eye.
 
 The proofs also take the equipment's watts, litres and prices as given. They don't rule out a panic,
 and say nothing of a morning that has one. That a step never draws more than a tenth of the hot tank is

@@ -157,6 +157,20 @@ html, body { background: var(--paper) }
   small { color: var(--hot) }
 }
 
+/* High contrast drops every background that isn't one of the theme's own colours. */
+
+@media (forced-colors: active) {
+  .tile:has(:checked) {
+    forced-color-adjust: none;
+    border-color: Highlight;
+    outline-color: CanvasText;
+    background: Highlight;
+    color: HighlightText;
+  }
+
+  .cable-bar { forced-color-adjust: none; border: 1px solid CanvasText }
+}
+
 /* The results */
 
 .results { display: grid; grid-template-columns: minmax(0, 1fr); gap: 1.25rem }

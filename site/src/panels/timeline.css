@@ -51,6 +51,10 @@ svg { width: 100%; height: 100%; background: color-mix(in srgb, var(--muted) 60%
   .hours span:nth-child(even) { display: none }
 }
 
+@media (forced-colors: active) {
+  .playhead { forced-color-adjust: none; background: CanvasText; box-shadow: 0 0 0 1px Canvas }
+}
+
 /* On screen the marker's label rises into the row of buttons, which isn't printed. */
 @media print {
   .timeline { padding-top: 1.5rem }
