@@ -182,8 +182,8 @@ the grumbling and the day's cost that go into them.
   can miss the cable by under an amp.
 - **Scrolling:** a finger swipes from every control, and crookedly over both sliders. This is Chromium's
   emulation of a touch screen, and not a real phone. Stopping a gliding page was only tried by hand.
-- **The width of the choices:** a script measures the words in every drop-down list, with touch and
-  with a mouse, at widths from 320 to 1440.
+- **The width of the choices:** a script measures the words in every drop-down list, with touch, with a
+  mouse and in high contrast, at widths from 320 to 1440.
 - **High contrast:** a script reads the screen's pixels in Chromium's light and dark forced colours. Just
   the picked controls stand out, and so does the time's line. The cable's bar was only checked by eye.
 

@@ -12,6 +12,11 @@ select { flex: 1 0 auto; width: auto; padding-inline: 0.5rem 1.5rem; font-weight
 .controls label { margin-inline-end: auto }
 [aria-current=true] { box-shadow: inset 0 0 0 1.5px var(--primary) }
 
+/* Here the browser draws its own arrow, and leaves room for it. */
+@media (forced-colors: active) {
+  select { padding-inline: 0.25rem 0 }
+}
+
 @media (max-width: 22rem) {
   .year { padding-inline: 0.5rem }
   .morning { width: auto }
