@@ -28,11 +28,12 @@ sideways drag, and not by a swipe up or down, or by the touch that stops the pag
 In high contrast, the picked tiles and the line that marks the time take the theme's own colours.
 
 The design is kept in the browser, and every change can be undone until the page is reloaded or
-another tab changes it. A link opens beside your own design, in that tab alone, and only replaces
-yours if you choose to keep it. A reload keeps the design that's on show, with your changes, even after
-the browser's Back or Forward. Those show the design that was on that page if the browser still has it
-in memory, and otherwise the tab's latest. Designs that were saved or linked by an earlier version
-still open.
+another tab changes your own. A link opens beside your own design, in that tab alone, and only replaces
+yours if you choose to keep it. Designs that were saved or linked by an earlier version still open.
+
+A reload keeps the design that's on show, with your changes, even after the browser's Back or Forward.
+Those show the design that was on that page if the browser still has it in memory, and otherwise the
+one that the tab last showed.
 
 ## Your year
 
@@ -83,6 +84,10 @@ compared with a real shed. "How it's worked out", at the foot of the page, gives
 - The year's search runs every row through every shed. On a desktop that takes about 3 seconds for the
   starting year, and 10 for six rows of the fullest site.
 - Undo doesn't outlast a reload, so "Start again" and then a reload loses the design.
+- Changing your own design in one tab ends Undo in the others, even in one that shows a link.
+- A zoomed drawing prints as it's zoomed.
+- A saved design that can't be read opens as the default.
+- Only showers are judged, so a hot tap may run cool without a warning.
 - The keyboard doesn't reach the names in the drawing. Only hovering says who a figure is.
 
 ## The rules that it keeps
