@@ -1,4 +1,5 @@
 import test_tabs { css, open_tab }
+import ./helpers { click_each, open_and_click }
 import ./rules/equipment { Heater }
 
 with test_tabs
@@ -47,9 +48,7 @@ test "whichever heater is ruled out, nothing on the page is heated, priced or dr
 }
 
 test "a heater goes when the hookups grow, and comes back when they shrink" {
-  tab = open_tab("/")
-  tab.click("The field")
-  tab.click("Each hookup: 16 A")
+  tab = open_and_click(["The field", "Each hookup: 16 A"])
   expect tab.texts(css(".cable-meter small"))
     == ["The 63 A cable is 17.7 A over, even with no heater."]
   tab.click("The shed")
@@ -86,7 +85,7 @@ test "the page fits a phone, and the drawing stays in view while she chooses" {
   expect tab.bounding_box(css(".picture")).y == 0.0
   expect tab.texts(css(".gist")) == tab.texts(css(".verdict h2"))
 
-  for step in ["The field", "Each camper's morning"] { tab.click(step) }
+  click_each(tab, ["The field", "Each camper's morning"])
   expect not tab.overflows_horizontally(css("html"))
   cost = tab.bounding_box(css("#running-cost table"))
   expect cost.x + cost.width <= 345.0
@@ -96,7 +95,7 @@ test "a section that's open stays open over a reload, and the page stays still" 
   tab = open_tab("/")
   tab.resize(1280, 720)
   expect not tab.is_visible("A good shower")
-  for step in ["How it's worked out", "Washing-up sink: None"] { tab.click(step) }
+  click_each(tab, ["How it's worked out", "Washing-up sink: None"])
   tab.reload()
   expect tab.is_visible("A good shower")
   tab.click("Slow")
@@ -120,11 +119,12 @@ test "clicking about at random breaks nothing" {
 // Five 6 amp hookups leave 460 W of a 32 amp cable. The lights take 150, the pump would take 450,
 // and the heater takes 80.
 test "a pump that overloads the cable goes with its tank, and both come back with the power" {
-  tab = open_tab("/")
-  for choice in ["Heater: LPG instant", "Cold tank: 250 L", "The field", "Power cable: 32 A"] {
-    tab.click(choice)
-  }
-
+  tab = open_and_click([
+    "Heater: LPG instant",
+    "Cold tank: 250 L",
+    "The field",
+    "Power cable: 32 A",
+  ])
   expect tab.texts(css(".load")) == ["32 A cable, carrying 31.0 A with everything on"]
   expect tab.texts(css(".verdict h2")) == ["9 of 20 campers get a good shower"]
   expect tab.texts(css(".verdict dd"))[3..] == ["£2,520", "£10.56 a day"]
@@ -135,7 +135,7 @@ test "a pump that overloads the cable goes with its tank, and both come back wit
   }
 
   tab.reload()
-  for choice in ["The field", "Power cable: 40 A", "The shed"] { tab.click(choice) }
+  click_each(tab, ["The field", "Power cable: 40 A", "The shed"])
   expect tab.is_checked("Cold tank: 250 L") and tab.is_checked("Heater: LPG instant")
   expect tab.texts(css(".verdict dd"))[3..] == ["£2,970", "£11.27 a day"]
   expect tab.count(css(".cold-tank")) == 1 and tab.count(css("dl .lane-cold_tank")) == 1

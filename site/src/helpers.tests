@@ -1,5 +1,16 @@
 import test_tabs { BrowserTab, css, open_blank_tab, open_tab }
 
+pub fn click_each(tab: BrowserTab, targets: [Str]) {
+  for target in targets { tab.click(target) }
+}
+
+// Opens the page as a first visit would, and clicks each target in turn.
+pub fn open_and_click(targets: [Str]) -> BrowserTab {
+  tab = open_tab("/")
+  click_each(tab, targets)
+  tab
+}
+
 // A morning that's small enough to work out by hand. Five campers rush for one cubicle, at 6 litres
 // a minute, and there's no sink.
 //
@@ -10,8 +21,7 @@ import test_tabs { BrowserTab, css, open_blank_tab, open_tab }
 //   Carys    7:42:30  7:51:30  7:52:30 for 6 min    8:01:30
 //   Elin     7:52:20  8:01:30  8:02:30 for 8 min    8:13:30
 pub fn open_small_morning() -> BrowserTab {
-  tab = open_tab("/")
-  for choice in [
+  open_and_click([
     "The field",
     "People on each pitch: 1",
     "Morning: Rush",
@@ -19,19 +29,14 @@ pub fn open_small_morning() -> BrowserTab {
     "Cubicles: 1",
     "Shower heads: Eco",
     "Washing-up sink: None",
-  ] {
-    tab.click(choice)
-  }
-
-  tab
+  ])
 }
 
 // The same with two cubicles and 12 litre heads. Bethan and Dai are both under the water from 7:38
 // to 7:40:30, when the pressure falls to 3 / (1 + 3 × (24/14)²) bar, which is 0.30.
 pub fn open_weak_morning() -> BrowserTab {
   tab = open_small_morning()
-  for choice in ["Cubicles: 2", "Shower heads: Drench", "Hot tank: 500 L"] { tab.click(choice) }
-
+  click_each(tab, ["Cubicles: 2", "Shower heads: Drench", "Hot tank: 500 L"])
   tab
 }
 

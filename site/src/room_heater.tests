@@ -1,14 +1,7 @@
 import test_tabs { BrowserTab, css, open_tab, wait }
-import ./helpers { enter, year_totals }
+import ./helpers { click_each, enter, open_and_click, year_totals }
 
 with test_tabs
-
-fn open_and_click(steps: [Str]) -> BrowserTab {
-  tab = open_tab("/")
-  for step in steps { tab.click(step) }
-
-  tab
-}
 
 fn price(tab: BrowserTab) -> Text { tab.texts(css("#equipment .total strong"))[0] }
 
@@ -144,7 +137,7 @@ test "one that would overload the cable is ruled out, and comes back with the po
   expect tab.texts(css(".load")) == ["63 A cable, carrying 56.7 A with everything on"]
 
   tab.reload()
-  for step in ["The field", "Power cable: 80 A", "The shed"] { tab.click(step) }
+  click_each(tab, ["The field", "Power cable: 80 A", "The shed"])
   expect tab.is_checked("Room heater: 2 kW") and tab.count(css(".verdict .alert, #faults")) == 0
   expect price(tab) == "£2,120" and its_figures(tab, "#running-cost") == ["8.0 kWh", "£2.16"]
 }
@@ -154,9 +147,7 @@ test "when it misses by too little to show in amps, the reason is in watts" {
   reason = "The 1 kW room heater is ruled out. It needs 1,000 W, and the hookups and the rest of the shed leave"
   tab = open_and_click(["Room heater: 1 kW", "Heater: 6 kW immersion", "Cold tank: 100 L"])
   expect tab.texts(css(".verdict .alert")) == ["{reason} 990 W."]
-  for step in ["Cold tank: None", "The field", "Pitches with a hookup: 2", "Each hookup: 16 A"] {
-    tab.click(step)
-  }
+  click_each(tab, ["Cold tank: None", "The field", "Pitches with a hookup: 2", "Each hookup: 16 A"])
 
   expect tab.texts(css(".verdict .alert")) == ["{reason} 980 W."]
 }
@@ -181,7 +172,7 @@ test "both searches keep it" {
   expect price(tab) == "£3,470"
   expect tab.has_text(css(".toast"), "with your timers, sink and choice of room heater.")
 
-  for step in ["Undo", "Find the best for my year"] { tab.click(step) }
+  click_each(tab, ["Undo", "Find the best for my year"])
   wait(2s)
   for choice in [
     "Cubicles: 4",

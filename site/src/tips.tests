@@ -1,5 +1,5 @@
 import test_tabs { BrowserTab, css, open_tab, wait }
-import ./helpers { add_bank_holiday, enter, year_totals }
+import ./helpers { add_bank_holiday, click_each, enter, open_and_click, year_totals }
 
 with test_tabs
 
@@ -52,8 +52,7 @@ test "the year's search names the row that falls short, and no other" {
 }
 
 test "the year's search says so when no heater fits, and changes nothing" {
-  tab = open_tab("/")
-  for step in ["The field", "Each hookup: 16 A"] { tab.click(step) }
+  tab = open_and_click(["The field", "Each hookup: 16 A"])
   before = tab.stored(:local, "shower-block")
   tab.click(find)
   wait(2s)
@@ -70,7 +69,7 @@ test "any change during the year's search stops it, and is kept" {
   expect tab.is_disabled("Trying every shed…")
   match each("shed", "field", "rate", "years", "row", "show", "undo", "other tab") {
     "shed" => tab.click("Cubicles: 3")
-    "field" => for step in ["The field", "Season: October"] { tab.click(step) }
+    "field" => click_each(tab, ["The field", "Season: October"])
     "rate" => enter(tab, "Water, pence a m³", "210.01")
     "years" => enter(tab, "Years I'll keep the shed", "6")
     "row" => enter(tab, "Days, row 1", "10")
@@ -88,7 +87,7 @@ test "any change during the year's search stops it, and is kept" {
 test "she can look around during the year's search, and what she's typing outlasts it" {
   set_time_limit(120s)
   tab = open_short_year()
-  for step in [find, "The field", "Download"] { tab.click(step) }
+  click_each(tab, [find, "The field", "Download"])
   tab.type("Time of day", "30")
   tab.type("Days, row 1", "12")
   expect tab.is_disabled("Trying every shed…") and tab.texts(css(".clock")) == ["7:30"]
@@ -100,8 +99,7 @@ test "she can look around during the year's search, and what she's typing outlas
 
 test "when both searches run at once, the first to finish stands" {
   set_time_limit(120s)
-  tab = open_tab("/")
-  for step in [find, "Find the cheapest that works"] { tab.click(step) }
+  tab = open_and_click([find, "Find the cheapest that works"])
   wait(2s)
   expect tab.is_checked("Heater: LPG instant") and tab.is_enabled(find)
   tab.click("Undo")

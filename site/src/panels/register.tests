@@ -1,6 +1,6 @@
 import json
 import test_tabs { css, open_tab }
-import ../helpers { open_small_morning }
+import ../helpers { click_each, open_and_click, open_small_morning }
 import ../rules/choices { Choices, Field, Pace, Shed }
 import ../rules/equipment { Timer }
 import ../rules/morning { Morning }
@@ -30,8 +30,7 @@ test "those who never get in are listed too, with no figures for a shower" {
 }
 
 test "a wait that's still going on at ten is given as a least, and no other is" {
-  tab = open_tab("/")
-  for step in ["Cubicles: 1", "Each camper's morning", "Download"] { tab.click(step) }
+  tab = open_and_click(["Cubicles: 1", "Each camper's morning", "Download"])
   expect tab.texts(css(".verdict dd"))[1] == "at least 94 min"
   expect tab.has_text(css("#morning-summary"), "the longest wait is at least 94 min.")
   expect tab.downloads()[0].text().contains("the longest wait is at least 94 min.")
@@ -45,7 +44,7 @@ test "a wait that's still going on at ten is given as a least, and no other is" 
   expect unfinished.sorted()
     == ["Jo at least 75 min", "Mali at least 94 min", "Una at least 85 min"]
 
-  for step in ["The field", "People on each pitch: 3"] { tab.click(step) }
+  click_each(tab, ["The field", "People on each pitch: 3"])
   expect tab.texts(css(".verdict dd"))[1] == "57 min"
   expect not tab.has_text(css(".results"), "at least 57")
 }
@@ -62,7 +61,7 @@ test "wherever a wait is given as a plain figure, it would have been no longer a
   cut_off = at_ten.filter(camper => morning.campers[camper.id].waited > camper.waited)
 
   tab = open_tab("/?design={json.encode(Choices { shed, field })}")
-  for step in ["Each camper's morning", "Download"] { tab.click(step) }
+  click_each(tab, ["Each camper's morning", "Download"])
   names = tab.texts(css("#register td:nth-child(1)"))
   waits = tab.texts(css("#register td:nth-child(3)"))
   for camper in at_ten {
@@ -80,7 +79,7 @@ test "wherever a wait is given as a plain figure, it would have been no longer a
 
 test "waits sort by their length, whether they're over or not" {
   tab = open_tab(`/?design={"shed":{"cubicles":1}}`)
-  for step in ["Each camper's morning", "Queued"] { tab.click(step) }
+  click_each(tab, ["Each camper's morning", "Queued"])
   lengths = tab.texts(css("#register td:nth-child(3)"))
     .filter_map(wait => wait.replace("at least ", "").cut(' ').0.to_int())
   expect lengths.size == 20 and lengths == lengths.sorted()

@@ -1,16 +1,12 @@
 import json
 import test_tabs { BrowserTab, css, open_tab }
-import ../helpers { enter, open_small_morning }
+import ../helpers { enter, open_and_click, open_small_morning }
 import ../rules/choices { Choices, Field, Shed }
 
 with test_tabs
 
 test "the equipment list follows the choices" {
-  tab = open_tab("/")
-  for choice in ["Cubicles: 3", "Timers: 5 min", "Heater: LPG instant", "Cold tank: 250 L"] {
-    tab.click(choice)
-  }
-
+  tab = open_and_click(["Cubicles: 3", "Timers: 5 min", "Heater: LPG instant", "Cold tank: 250 L"])
   expect tab.texts(css("#equipment td:nth-child(2)"))
     == ["3", "3", "3", "1", "1", "1", "1", "1", "1"]
   expect tab.texts(css("#equipment td:nth-child(3)"))
@@ -121,8 +117,7 @@ fn both_sheets(tab: BrowserTab) -> List<Text> {
 }
 
 test "the sheet owns up to an overloaded cable, all that's ruled out, and the cold showers" {
-  tab = open_tab("/")
-  for choice in ["Cold tank: 250 L", "The field", "Each hookup: 16 A"] { tab.click(choice) }
+  tab = open_and_click(["Cold tank: 250 L", "The field", "Each hookup: 16 A"])
   expect tab.texts(css(".sheet .total strong")) == ["£1,150", "£3.26"]
   for sheet in both_sheets(tab) {
     expect sheet.contains("The 63 A cable is overloaded by 17.7 A")
@@ -146,8 +141,7 @@ test "the sheet names a cold tank that's ruled out, and not the heater that stay
 }
 
 test "where the pump and the heater only fit apart, the sheet names the heater" {
-  tab = open_tab("/")
-  for choice in ["Heater: 7.2 kW instant", "Cold tank: 250 L"] { tab.click(choice) }
+  tab = open_and_click(["Heater: 7.2 kW instant", "Cold tank: 250 L"])
   expect tab.texts(css("#equipment .total strong")) == ["£1,600"]
   for sheet in both_sheets(tab) {
     expect sheet.contains("The 7.2 kW instant that I chose is ruled out")

@@ -1,6 +1,6 @@
 import json
 import test_tabs { css, open_tab, wait }
-import ../helpers { open_small_morning }
+import ../helpers { click_each, open_and_click, open_small_morning }
 import ../rules/choices { Choices, Shed, cubicle_counts }
 import ../rules/equipment { ColdTank, Head, Heater, HotTank, RoomHeater, Sink, Timer }
 import ../rules/outcome { try_out }
@@ -74,7 +74,7 @@ test "the search builds a shed that pleases everyone" {
 
 test "the search owns up when the best that it finds doesn't please everyone" {
   tab = open_small_morning()
-  for step in ["Timers: 3 min", "Find the cheapest that works"] { tab.click(step) }
+  click_each(tab, ["Timers: 3 min", "Find the cheapest that works"])
   wait(1s)
   expect tab.texts(css(".verdict h2")) == ["3 of 5 campers get a good shower"]
   expect tab.has_text(css(".toast"), "No shed pleases everyone")
@@ -90,11 +90,7 @@ test "a choice that's made during the search stands" {
 }
 
 test "the search says so when no heater fits" {
-  tab = open_tab("/")
-  for choice in ["The field", "Each hookup: 16 A", "Find the cheapest that works"] {
-    tab.click(choice)
-  }
-
+  tab = open_and_click(["The field", "Each hookup: 16 A", "Find the cheapest that works"])
   wait(1s)
   expect tab.has_text(css(".toast"), "No heater fits this cable")
   expect tab.is_visible("Leaving the sink aside, no one change gives more good showers.")
@@ -139,8 +135,7 @@ fn neighbours(shed: Shed) -> List<(Str, Shed)> {
 
 test "once she has taken every tip, the page names any part that could still do better" {
   set_time_limit(120s)
-  tab = open_tab("/")
-  for step in ["Washing-up sink: {each(Sink.all).label}", "The field"] { tab.click(step) }
+  tab = open_and_click(["Washing-up sink: {each(Sink.all).label}", "The field"])
   tab.type("Water pipe", each("6", "20"))
   tab.click("People on each pitch: {each(1, 3)}")
   wait(1s)
@@ -171,6 +166,6 @@ test "with her cold tank ruled out, there are tips for the rest, and taking one 
   tab.click(css(".tip:first-child"))
   expect tab.texts(css(".verdict h2"))[0].starts_with("{promised} of 20")
 
-  for choice in ["The field", "Power cable: 40 A", "The shed"] { tab.click(choice) }
+  click_each(tab, ["The field", "Power cable: 40 A", "The shed"])
   expect tab.is_checked("Cold tank: 250 L")
 }

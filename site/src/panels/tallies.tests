@@ -1,5 +1,5 @@
 import test_tabs { css }
-import ../helpers { open_small_morning }
+import ../helpers { click_each, open_small_morning }
 
 with test_tabs
 
@@ -19,7 +19,7 @@ test "at 7:43 one camper is served, one is dressing, two are queueing and one is
 // By 7:25 Alun has had 25 ticks of 2 litres, and the pipe has brought half of that.
 test "a cold tank makes up what a thin pipe can't, and has refilled by ten" {
   tab = open_small_morning()
-  for choice in ["Cold tank: 100 L", "Shower heads: Drench", "The field"] { tab.click(choice) }
+  click_each(tab, ["Cold tank: 100 L", "Shower heads: Drench", "The field"])
   tab.type("Water pipe", "6")
   tab.type("Time of day", "25")
   expect tab.texts(css("#water-tally strong")) == ["50 L", "25 L", "25 L"]

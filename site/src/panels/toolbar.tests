@@ -1,5 +1,6 @@
 import json
 import test_tabs { BrowserTab, css, open_tab, wait }
+import ../helpers { click_each, open_and_click }
 import ../rules/choices { Cubicles, PipeFlow }
 
 with test_tabs
@@ -7,10 +8,10 @@ with test_tabs
 test "Undo and Redo step through the choices, and Start again can be undone too" {
   tab = open_tab("/")
   expect tab.is_disabled("Undo") and tab.is_disabled("Start again")
-  for step in ["Cubicles: 3", "Timers: 5 min", "Undo"] { tab.click(step) }
+  click_each(tab, ["Cubicles: 3", "Timers: 5 min", "Undo"])
   expect tab.is_checked("Cubicles: 3") and tab.is_checked("Timers: None")
 
-  for step in ["Redo", "Start again"] { tab.click(step) }
+  click_each(tab, ["Redo", "Start again"])
   expect tab.is_checked("Cubicles: 2") and tab.is_disabled("Redo")
   tab.click("Undo")
   expect tab.is_checked("Cubicles: 3") and tab.is_checked("Timers: 5 min")
@@ -70,8 +71,7 @@ fn make(gesture: Gesture, turn: Int, tab: BrowserTab) {
 }
 
 test "whichever two changes she makes in a row, Undo and Redo stop between them" {
-  tab = open_tab("/")
-  for step in ["The field", "Season: Easter"] { tab.click(step) }
+  tab = open_and_click(["The field", "Season: Easter"])
   before = tab.stored(:local, "shower-block")
   make(each(Gesture.all), 1, tab)
   between = tab.stored(:local, "shower-block")
@@ -109,9 +109,7 @@ test "two tabs show the same design, and neither can undo the other's work" {
 }
 
 test "a link opens the design for the plumber, who can get his own back" {
-  farmer = open_tab("/")
-  farmer.click("Cubicles: 4")
-  farmer.click("Copy link")
+  farmer = open_and_click(["Cubicles: 4", "Copy link"])
   link = farmer.copied() else panic("nothing was copied")
   query = link.cut('?').1 else panic("the link has no design")
 
@@ -137,8 +135,7 @@ test "a damaged link changes nothing" {
 }
 
 test "looking at a link in another tab leaves her own design as it was" {
-  hers = open_tab("/")
-  for choice in ["Cubicles: 3", "Timers: 5 min"] { hers.click(choice) }
+  hers = open_and_click(["Cubicles: 3", "Timers: 5 min"])
 
   looking = open_tab(`/?design={"shed":{"cubicles":1}}`)
   expect looking.is_checked("Cubicles: 1")
@@ -175,7 +172,7 @@ test "a link's design keeps its changes over a reload, and she can still go back
 
 test "keeping a link's design saves it in place of hers, and that can be undone" {
   tab = open_link_over_her_own()
-  for step in ["Timers: 5 min", "Keep this in place of mine"] { tab.click(step) }
+  click_each(tab, ["Timers: 5 min", "Keep this in place of mine"])
   other = open_tab("/")
   expect other.is_checked("Cubicles: 1") and other.is_checked("Timers: 5 min")
   expect tab.count(css(".link-notice")) == 0
@@ -295,7 +292,7 @@ test "nothing that she does with a link changes her own design, unless she keeps
   for dabble in [Dabble.follow(link)] + dabbles {
     match dabble {
       :follow(choices) => tab.visit("/?design={json.encode(choices)}")
-      :pick(count) => for step in ["The shed", "Cubicles: {count}"] { tab.click(step) }
+      :pick(count) => click_each(tab, ["The shed", "Cubicles: {count}"])
       :slide(flow) => {
         tab.click("The field")
         tab.type("Water pipe", "{flow}")

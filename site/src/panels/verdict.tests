@@ -1,6 +1,6 @@
 import json
-import test_tabs { css, open_tab, role }
-import ../helpers { open_small_morning, open_weak_morning }
+import test_tabs { css, open_tab }
+import ../helpers { click_each, open_and_click, open_small_morning, open_weak_morning }
 import ../rules/choices { Cable, Choices, Field, Hookup, Shed }
 import ../rules/equipment { ColdTank, Heater, RoomHeater }
 
@@ -31,9 +31,7 @@ test "a heater that's too small is lukewarm from the first shower" {
 }
 
 test "losing the heater is explained, until one that fits is picked" {
-  tab = open_tab("/")
-  tab.click("The field")
-  tab.click("Each hookup: 10 A")
+  tab = open_and_click(["The field", "Each hookup: 10 A"])
   expect tab.has_text(
     css(".verdict .alert"),
     "The 3 kW immersion is ruled out. It needs 13.0 A, and the cable has 12.3 A left.",
@@ -51,7 +49,7 @@ test "the two who share the pipe get weak showers, and the weakest is the one th
 
 test "Easter's colder mains turn lukewarm showers cold, at the same times" {
   tab = open_small_morning()
-  for choice in ["Heater: 7.2 kW instant", "The field", "Season: Easter"] { tab.click(choice) }
+  click_each(tab, ["Heater: 7.2 kW instant", "The field", "Season: Easter"])
   expect tab.texts(css(".verdict .badge")) == ["cold × 5"]
   expect tab.texts(css(".is-bad")) == ["7:21, Alun"] and tab.texts(css(".temperature")) == ["25 °C"]
 }
@@ -68,7 +66,7 @@ test "the verdict and the cost take in the whole morning, right up to ten" {
 
 test "a long wait is marked as bad, even if everyone is served in the end" {
   tab = open_small_morning()
-  for choice in ["Hot tank: 500 L", "The field", "People on each pitch: 2"] { tab.click(choice) }
+  click_each(tab, ["Hot tank: 500 L", "The field", "People on each pitch: 2"])
   expect tab.count(css(".complaint-long_wait")) == 1 and tab.count(css(".complaint-unserved")) == 0
   expect tab.texts(css(".is-bad")) == [tab.texts(css(".verdict dd"))[1]]
 }

@@ -1,6 +1,6 @@
 import json
 import test_tabs { BrowserTab, css, open_tab, wait }
-import ../helpers { add_bank_holiday, enter, year_totals }
+import ../helpers { add_bank_holiday, enter, open_and_click, year_totals }
 import ../rules/choices { Choices }
 import ../words { pounds_and_pence }
 
@@ -87,8 +87,7 @@ test "a row that she adds is counted, and a reload and a link keep it" {
 }
 
 test "with one cubicle, only August's longest wait is unfinished" {
-  tab = open_tab("/")
-  for step in ["Cubicles: 1", "Download"] { tab.click(step) }
+  tab = open_and_click(["Cubicles: 1", "Download"])
   expect figures(tab, 1)[2] == "57 min" and figures(tab, 2)[2] == "at least 94 min"
   expect year_totals(tab)[0] == "440 of 1,700" and year_totals(tab)[2] == "£6,715.00"
 
@@ -97,8 +96,7 @@ test "with one cubicle, only August's longest wait is unfinished" {
 }
 
 test "a year with no heater is cheap, and marked as understated" {
-  tab = open_tab("/")
-  for step in ["The field", "Each hookup: 16 A"] { tab.click(step) }
+  tab = open_and_click(["The field", "Each hookup: 16 A"])
   expect year_totals(tab) == ["0 of 1,700", "£290.20", "£2,601.00"] and is_understated(tab)
 }
 

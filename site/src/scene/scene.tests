@@ -1,12 +1,10 @@
 import test_tabs { css, open_tab }
-import ../helpers { open_small_morning, open_weak_morning }
+import ../helpers { click_each, open_and_click, open_small_morning, open_weak_morning }
 
 with test_tabs
 
 test "the plant room shows the heater and the tanks that were picked" {
-  tab = open_tab("/")
-  tab.click("Play the morning")
-  tab.click("Pause")
+  tab = open_and_click(["Play the morning", "Pause"])
   expect tab.texts(css(".hot-tank text")) == ["60 °C", "210 L"]
   expect tab.count(css(".heater-immersion_3")) == 1 and tab.count(css(".cold-tank")) == 0
   expect tab.texts(css(".load")) == ["63 A cable, carrying 43.7 A with everything on"]
@@ -30,10 +28,7 @@ test "a heater that's ruled out isn't drawn, and nor is its tank" {
 
 // Alun is the first to come, at 7:10, and the water runs once he has undressed.
 test "with no heater, the picture opens on the first camper under a cold shower" {
-  tab = open_tab("/")
-  tab.click("Timers: 5 min")
-  tab.click("The field")
-  tab.click("Each hookup: 10 A")
+  tab = open_and_click(["Timers: 5 min", "The field", "Each hookup: 10 A"])
   expect tab.texts(css(".clock")) == ["7:11"]
   expect tab.count(css(".camper")) == 20 and tab.count(css(".camper.in_tent")) == 19
   expect tab.count(css(".camper.showering")) == 1 and tab.count(css(".shower .spray")) == 1
@@ -56,7 +51,7 @@ test "there's a sink for each bowl" {
 // With a cubicle each, Bethan washes up from 8:03:30, and Dai from 8:05.
 test "both bowls run when two come to wash up" {
   tab = open_small_morning()
-  for choice in ["Cubicles: 4", "Washing-up sink: Two, hot"] { tab.click(choice) }
+  click_each(tab, ["Cubicles: 4", "Washing-up sink: Two, hot"])
   tab.type("Time of day", "66")
   expect tab.count(css(".sink .spray")) == 2 and tab.count(css(".camper.queueing_for_sink")) == 0
 
@@ -90,7 +85,7 @@ test "a cold tap runs cold while a shower runs hot" {
 test "the room heater is drawn if it's fitted, and glows until ten at Easter and in October" {
   tab = open_tab("/")
   expect tab.count(css(".room-heater")) == 0
-  for step in ["Room heater: 2 kW", "Cubicles: 4"] { tab.click(step) }
+  click_each(tab, ["Room heater: 2 kW", "Cubicles: 4"])
   expect tab.texts(css(".room-heater text")) == ["2 kW"]
   for (row, glowing) in [(1, 1), (2, 0), (3, 1)] {
     tab.click("Show this morning, row {row}")
