@@ -1,5 +1,6 @@
 import test_tabs { css, open_tab }
-import ./helpers { click_each, open_and_click }
+import ./helpers { click_each, open_and_click, open_design }
+import ./rules/choices { Choices, Field, Shed }
 import ./rules/equipment { Heater }
 
 with test_tabs
@@ -33,8 +34,11 @@ test "each heater's tile gives the amps that it takes" {
 // she asked for, so as to say why it's gone, and this is what stops it from showing that one.
 test "whichever heater is ruled out, nothing on the page is heated, priced or drawn by it" {
   heater = each(Heater.all)
-  field = `"field":{"cable":"amps_50","hookup":"amps_10","party":1}`
-  tab = open_tab(`/?design={"shed":{"head":"eco","heater":"` + heater.name + `"},` + field + "}")
+  tab = open_design(Choices {
+    shed: Shed { head: :eco, heater },
+    field: Field { cable: :amps_50, hookup: :amps_10, party: 1 },
+  })
+
   expect tab.texts(css(".verdict .alert")) == [
     "Every heater is ruled out, since the cable is 0.7 A over without one. It needs fewer or smaller hookups, or a bigger cable.",
   ]

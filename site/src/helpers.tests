@@ -1,4 +1,6 @@
+import json
 import test_tabs { BrowserTab, css, open_blank_tab, open_tab }
+import ./rules/choices { Choices }
 
 pub fn click_each(tab: BrowserTab, targets: [Str]) {
   for target in targets { tab.click(target) }
@@ -9,6 +11,25 @@ pub fn open_and_click(targets: [Str]) -> BrowserTab {
   tab = open_tab("/")
   click_each(tab, targets)
   tab
+}
+
+pub fn link_to(design: Choices) -> Text { "/?design={json.encode(design)}" }
+
+// Opens a link to the design in a new tab.
+pub fn open_design(design: Choices) -> BrowserTab { open_tab(link_to(design)) }
+
+// Presses "Copy link", and returns an address that a tab can open.
+pub fn copy_its_link(tab: BrowserTab) -> Text {
+  tab.click("Copy link")
+  query = tab.copied()?.cut('?').1 else panic("no design was copied")
+  "/?{query}"
+}
+
+// The tab after a reload, and then its link as it opens in another browser.
+pub fn reloaded_and_linked(tab: BrowserTab) -> List<BrowserTab> {
+  link = copy_its_link(tab)
+  tab.reload()
+  [tab, open_tab(link, browser: "van")]
 }
 
 // A morning that's small enough to work out by hand. Five campers rush for one cubicle, at 6 litres

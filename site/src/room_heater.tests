@@ -1,5 +1,8 @@
-import test_tabs { BrowserTab, css, open_tab, wait }
-import ./helpers { click_each, enter, open_and_click, year_totals }
+import test_tabs { BrowserTab, css, wait }
+import ./helpers {
+  click_each, enter, open_and_click, open_design, reloaded_and_linked, year_totals,
+}
+import ./rules/choices { Choices, Field, Shed }
 
 with test_tabs
 
@@ -58,10 +61,8 @@ test "at Easter it runs, on the page, in the download and in print" {
 }
 
 test "a reload and a link keep it, and Start again gives none" {
-  tab = open_and_click(["Room heater: 1 kW", "Copy link"])
-  query = tab.copied()?.cut('?').1 else panic("no design was copied")
-  tab.reload()
-  for opened in [tab, open_tab("/?{query}", browser: "van")] {
+  tab = open_and_click(["Room heater: 1 kW"])
+  for opened in reloaded_and_linked(tab) {
     expect opened.is_checked("Room heater: 1 kW") and price(opened) == "£1,965"
     expect day_costs(opened) == ["£10.79", "£9.95", "£10.10"]
     expect year_totals(opened)[1..] == ["£1,014.80", "£7,039.00"]
@@ -153,7 +154,11 @@ test "when it misses by too little to show in amps, the reason is in watts" {
 }
 
 test "a link can't add one to a cable that's overloaded, and None forgets it" {
-  tab = open_tab(`/?design={"shed":{"room_heater":"one_kw"},"field":{"hookup":"amps_16"}}`)
+  tab = open_design(Choices {
+    shed: Shed { room_heater: :one_kw },
+    field: Field { hookup: :amps_16 },
+  })
+
   expect tab.texts(css(".verdict .alert"))[1..]
     == ["The 1 kW room heater is ruled out, since the cable is 17.7 A over without it."]
   expect price(tab) == "£1,150"

@@ -1,5 +1,7 @@
 import test_tabs { BrowserTab, css, open_tab, wait }
-import ./helpers { add_bank_holiday, click_each, enter, open_and_click, year_totals }
+import ./helpers { add_bank_holiday, click_each, enter, open_and_click, open_design, year_totals }
+import ./rules/choices { Choices }
+import ./rules/year { Row, Year }
 
 with test_tabs
 
@@ -7,7 +9,8 @@ const find = "Find the best for my year"
 
 // One row of five campers keeps a whole search short.
 fn open_short_year() -> BrowserTab {
-  open_tab(`/?design={"year":{"rows":[{"season":"easter","party":1,"pace":"lazy","days":9}]}}`)
+  row = Row { season: :easter, party: 1, pace: :lazy, days: 9 }
+  open_design(Choices { year: Year { rows: [row] } })
 }
 
 test "the best shed for her year pleases everyone, and is one step to undo" {

@@ -1,6 +1,5 @@
-import json
-import test_tabs { css, open_tab }
-import ../helpers { click_each, open_and_click, open_small_morning }
+import test_tabs { css }
+import ../helpers { click_each, open_and_click, open_design, open_small_morning }
 import ../rules/choices { Choices, Field, Pace, Shed }
 import ../rules/equipment { Timer }
 import ../rules/morning { Morning }
@@ -19,7 +18,7 @@ test "the register has each camper's own figures, in the order that they showere
 }
 
 test "those who never get in are listed too, with no figures for a shower" {
-  tab = open_tab(`/?design={"shed":{"cubicles":1},"field":{"party":6}}`)
+  tab = open_design(Choices { shed: Shed { cubicles: 1 }, field: Field { party: 6 } })
   tab.click("Each camper's morning")
   tab.click("Shower at")
   tab.type("Time of day", "180")
@@ -60,7 +59,7 @@ test "wherever a wait is given as a plain figure, it would have been no longer a
   while morning.headcount().still_waiting() > 0 { morning.advance() }
   cut_off = at_ten.filter(camper => morning.campers[camper.id].waited > camper.waited)
 
-  tab = open_tab("/?design={json.encode(Choices { shed, field })}")
+  tab = open_design(Choices { shed, field })
   click_each(tab, ["Each camper's morning", "Download"])
   names = tab.texts(css("#register td:nth-child(1)"))
   waits = tab.texts(css("#register td:nth-child(3)"))
@@ -78,7 +77,7 @@ test "wherever a wait is given as a plain figure, it would have been no longer a
 }
 
 test "waits sort by their length, whether they're over or not" {
-  tab = open_tab(`/?design={"shed":{"cubicles":1}}`)
+  tab = open_design(Choices { shed: Shed { cubicles: 1 } })
   click_each(tab, ["Each camper's morning", "Queued"])
   lengths = tab.texts(css("#register td:nth-child(3)"))
     .filter_map(wait => wait.replace("at least ", "").cut(' ').0.to_int())

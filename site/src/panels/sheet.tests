@@ -1,6 +1,5 @@
-import json
 import test_tabs { BrowserTab, css, open_tab }
-import ../helpers { enter, open_and_click, open_small_morning }
+import ../helpers { enter, open_and_click, open_design, open_small_morning, reloaded_and_linked }
 import ../rules/choices { Choices, Field, Shed }
 
 with test_tabs
@@ -95,15 +94,22 @@ test "the download has the whole sheet" {
 }
 
 test "a shed that leaves campers unwashed isn't passed off as cheap" {
-  tab = open_tab(`/?design={"shed":{"cubicles":1,"heater":"gas_instant"},"field":{"party":6}}`)
+  tab = open_design(Choices {
+    shed: Shed { cubicles: 1, heater: :gas_instant },
+    field: Field { party: 6 },
+  })
+
   expect tab.texts(css(".caveat"))
     == ["This is understated, since it leaves out the showers that hadn't been had by ten."]
 }
 
 // These heads would use 720 litres a day, and a 4 litre pipe gives them a third of what they want.
 test "a shed whose showers only dribble isn't passed off as cheap" {
-  shed = `"shed":{"head":"drench","hot_tank":"huge"}`
-  tab = open_tab("/?design=\{{shed}," + `"field":{"pipe_flow":4,"party":1}}`)
+  tab = open_design(Choices {
+    shed: Shed { head: :drench, hot_tank: :huge },
+    field: Field { pipe_flow: 4, party: 1 },
+  })
+
   expect tab.texts(css(".verdict .badge")) == ["weak × 5"]
   expect tab.texts(css(".caveat"))
     == ["This is understated, since the weak showers use less water."]
@@ -130,8 +136,12 @@ test "the sheet owns up to an overloaded cable, all that's ruled out, and the co
 }
 
 test "the sheet names a cold tank that's ruled out, and not the heater that stays" {
-  shed = `"shed":{"heater":"gas_instant","cold_tank":"medium"}`
-  for sheet in both_sheets(open_tab("/?design=\{{shed}," + `"field":{"cable":"amps_32"}}`)) {
+  tab = open_design(Choices {
+    shed: Shed { heater: :gas_instant, cold_tank: :medium },
+    field: Field { cable: :amps_32 },
+  })
+
+  for sheet in both_sheets(tab) {
     expect sheet.contains("The 250 L cold tank that I chose is ruled out")
     expect sheet.contains("carries 31.0 A") and sheet.contains("9 of 20 campers get a good shower")
     for words in ["LPG instant that I chose", "is overloaded", "runs cold", "roof bear"] {
@@ -156,7 +166,7 @@ test "whatever she chooses, both sheets tell of all that's wrong, and of nothing
   field: Field,
 ) {
   set_time_limit(120s)
-  tab = open_tab("/?design={json.encode(Choices { shed, field })}")
+  tab = open_design(Choices { shed, field })
   list = tab.texts(css("#equipment")).join(" ")
   has_heater = list.contains(shed.heater.label)
   has_lost_tank = shed.cold_tank != :no_tank and not list.contains("Cold tank")
@@ -195,10 +205,7 @@ test "she can enter the rates on her bill, and a reload and a link keep them" {
 
   enter(tab, electricity_box, "24.86")
   enter(tab, water_box, "210.75")
-  tab.click("Copy link")
-  query = tab.copied()?.cut('?').1 else panic("no design was copied")
-  tab.reload()
-  for opened in [tab, open_tab("/?{query}", browser: "van")] {
+  for opened in reloaded_and_linked(tab) {
     expect costs(opened) == ["£3.03", "£5.79", "£0.37", "£0.22", "£9.41"]
     expect opened.value(electricity_box) == "24.86" and opened.value(water_box) == "210.75"
   }
@@ -234,8 +241,11 @@ test "any rates with two decimal places are shown, kept and charged just as she 
   water: Hundredths,
 ) {
   set_time_limit(120s)
-  shed = `"shed":{"cubicles":1,"head":"eco","heater":"gas_instant","sink":"no_sink"}`
-  tab = open_tab("/?design=\{{shed}," + `"field":{"party":1}}`)
+  tab = open_design(Choices {
+    shed: Shed { cubicles: 1, head: :eco, heater: :gas_instant, sink: :no_sink },
+    field: Field { party: 1 },
+  })
+
   rates = [(water_box, water, 270), (lpg_box, lpg, 9572), (electricity_box, electricity, 900)]
   for (box, rate, _) in rates { enter(tab, box, "{rate / 100}.{(rate % 100).zero_pad(2)}") }
   for (box, rate, _) in rates { expect tab.value(box) == spelled(rate) }
@@ -255,7 +265,7 @@ test "in every box, anything else changes nothing, and she's told what's allowed
   }
 
   for typed in too_much[..] + ["", " ", ".", "-1", "lots", "5p", "1e2", "1.2.3", "24,5", "24.500"] {
-    tab = open_tab(`/?design={"field":{"party":1}}`)
+    tab = open_design(Choices { field: Field { party: 1 } })
     (before, shown) = (tab.stored(:local, "shower-block"), tab.value(box))
     enter(tab, box, typed)
     expect tab.screen().contains(if box == evening_box { allowed_shares } else { allowed_rates })
@@ -265,7 +275,7 @@ test "in every box, anything else changes nothing, and she's told what's allowed
 }
 
 test "the faults and the count of good showers are on the printout" {
-  tab = open_tab(`/?design={"field":{"hookup":"amps_16"}}`)
+  tab = open_design(Choices { field: Field { hookup: :amps_16 } })
   tab.set_printing(true)
   expect tab.is_visible(css("#faults")) and tab.is_visible(css("#morning-summary"))
   expect not tab.is_visible("Download")
@@ -273,8 +283,11 @@ test "the faults and the count of good showers are on the printout" {
 
 // The last line is the lights' 900 Wh.
 test "the fullest site can be charged at the highest rates" {
-  shed = `"shed":{"cubicles":4,"head":"drench","heater":"gas_boiler","cold_tank":"large"}`
-  tab = open_tab("/?design=\{{shed}," + `"field":{"party":6,"pipe_flow":30}}`)
+  tab = open_design(Choices {
+    shed: Shed { cubicles: 4, head: :drench, heater: :gas_boiler, cold_tank: :large },
+    field: Field { party: 6, pipe_flow: 30 },
+  })
+
   for box in [electricity_box, lpg_box, water_box] { enter(tab, box, "9999") }
   enter(tab, evening_box, "200")
   expect costs(tab).size == 6 and costs(tab)[4] == "£89.99"
@@ -306,8 +319,8 @@ test "the sheet has her year on the page, in the download and in print" {
 
 // The long waits let campers down, but they all get their hot water in the end.
 test "a year whose showers are all hot and strong isn't marked as understated" {
-  shed = `"shed":{"head":"eco","heater":"gas_boiler","hot_tank":"huge","sink":"no_sink"}`
-  for sheet in both_sheets(open_tab("/?design=\{{shed}}")) {
+  shed = Shed { head: :eco, heater: :gas_boiler, hot_tank: :huge, sink: :no_sink }
+  for sheet in both_sheets(open_design(Choices { shed })) {
     expect sheet.contains("of 1,700") and not sheet.contains("1,700 of 1,700")
     expect not sheet.contains("(understated)") and not sheet.contains("Both costs are understated")
   }

@@ -1,7 +1,7 @@
 import json
 import test_tabs { css, open_tab, wait }
-import ../helpers { click_each, open_and_click, open_small_morning }
-import ../rules/choices { Choices, Shed, cubicle_counts }
+import ../helpers { click_each, link_to, open_and_click, open_design, open_small_morning }
+import ../rules/choices { Choices, Field, Shed, cubicle_counts }
 import ../rules/equipment { ColdTank, Head, Heater, HotTank, RoomHeater, Sink, Timer }
 import ../rules/outcome { try_out }
 import ../rules/plan { Plan }
@@ -49,9 +49,9 @@ test "tips for an earlier shed can't be taken" {
 // Both heaters are ruled out, so the two sheds are built alike. But without the pump, 40 amps would
 // carry the immersion.
 test "the tips are tried again when one heater that's ruled out gives way to another" {
-  field = `"field":{"cable":"amps_40","hookups":0}`
-  tab = open_tab(`/?design={"shed":{"heater":"instant_11","cold_tank":"small"},` + field + "}")
-  tab.visit(`/?design={"shed":{"heater":"immersion_9","cold_tank":"small"},` + field + "}")
+  field = Field { cable: :amps_40, hookups: 0 }
+  tab = open_design(Choices { shed: Shed { heater: :instant_11, cold_tank: :small }, field })
+  tab.visit(link_to(Choices { shed: Shed { heater: :immersion_9, cold_tank: :small }, field }))
   wait(1s)
   expect tab.is_enabled("Do without a cold tank")
 
@@ -98,9 +98,11 @@ test "the search says so when no heater fits" {
 
 // The tips leave the sink alone. Here its tap takes the pressure from two of the showers.
 test "with no tips, she isn't told that a change of sink couldn't help" {
-  shed = `"shed":{"cubicles":4,"head":"eco","timer":"five","heater":"gas_instant"}`
-  field = `"field":{"pipe_flow":9,"party":1,"season":"easter","pace":"lazy"}`
-  tab = open_tab("/?design=\{{shed},{field}}")
+  tab = open_design(Choices {
+    shed: Shed { cubicles: 4, head: :eco, timer: :five, heater: :gas_instant },
+    field: Field { pipe_flow: 9, party: 1, season: :easter, pace: :lazy },
+  })
+
   wait(1s)
   expect tab.texts(css(".verdict h2")) == ["3 of 5 campers get a good shower"]
   expect tab.texts(css(".tips"))
@@ -158,8 +160,11 @@ test "once she has taken every tip, the page names any part that could still do 
 
 // A 6 litre pipe is just where a cold tank would help most.
 test "with her cold tank ruled out, there are tips for the rest, and taking one doesn't forget it" {
-  shed = `"shed":{"heater":"gas_instant","cold_tank":"medium"}`
-  tab = open_tab("/?design=\{{shed}," + `"field":{"cable":"amps_32","pipe_flow":6}}`)
+  tab = open_design(Choices {
+    shed: Shed { heater: :gas_instant, cold_tank: :medium },
+    field: Field { cable: :amps_32, pipe_flow: 6 },
+  })
+
   wait(1s)
   expect not tab.has_text(css(".tips"), "cold tank")
   promised = tab.texts(css(".tip small"))[0].cut(' ').0

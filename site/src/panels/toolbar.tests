@@ -1,7 +1,8 @@
 import json
 import test_tabs { BrowserTab, css, open_tab, wait }
-import ../helpers { click_each, open_and_click }
-import ../rules/choices { Cubicles, PipeFlow }
+import ../helpers { click_each, copy_its_link, link_to, open_and_click, open_design }
+import ../rules/choices { Cubicles, Field, PipeFlow, Shed }
+import ../rules/year { Year }
 
 with test_tabs
 
@@ -109,21 +110,29 @@ test "two tabs show the same design, and neither can undo the other's work" {
 }
 
 test "a link opens the design for the plumber, who can get his own back" {
-  farmer = open_and_click(["Cubicles: 4", "Copy link"])
-  link = farmer.copied() else panic("nothing was copied")
-  query = link.cut('?').1 else panic("the link has no design")
-
+  link = copy_its_link(open_and_click(["Cubicles: 4"]))
   plumber = open_tab("/", browser: "van")
   plumber.click("Cubicles: 1")
-  plumber.visit("/?{query}")
+  plumber.visit(link)
   expect plumber.is_checked("Cubicles: 4")
   plumber.click("Undo")
   plumber.reload()
   expect plumber.is_checked("Cubicles: 1")
 }
 
+test "whatever a link leaves out is as it is in the starting design" {
+  tab = open_tab(`/?design={"shed":{"cubicles":1},"field":{"party":1},"year":{"years_kept":9}}`)
+  wanted = Choices {
+    shed: Shed { cubicles: 1 },
+    field: Field { party: 1 },
+    year: Year { years_kept: 9 },
+  }
+
+  expect tab.stored(:local, "shower-block") == json.encode(wanted)
+}
+
 test "a link can't smuggle in a heater that overloads the cable" {
-  tab = open_tab(`/?design={"shed":{"heater":"instant_11"}}`)
+  tab = open_design(Choices { shed: Shed { heater: :instant_11 } })
   expect tab.has_text(css(".verdict .alert"), "The 10.8 kW instant is ruled out.")
   expect not tab.has_text(css("#equipment"), "instant")
 }
@@ -137,7 +146,7 @@ test "a damaged link changes nothing" {
 test "looking at a link in another tab leaves her own design as it was" {
   hers = open_and_click(["Cubicles: 3", "Timers: 5 min"])
 
-  looking = open_tab(`/?design={"shed":{"cubicles":1}}`)
+  looking = open_design(Choices { shed: Shed { cubicles: 1 } })
   expect looking.is_checked("Cubicles: 1")
   wait(1s)
   looking.close()
@@ -151,7 +160,7 @@ fn open_link_over_her_own() -> BrowserTab {
   tab = open_tab("/")
   tab.click("Cubicles: 3")
   expect tab.count(css(".link-notice")) == 0
-  tab.visit(`/?design={"shed":{"cubicles":1}}`)
+  tab.visit(link_to(Choices { shed: Shed { cubicles: 1 } }))
   tab
 }
 
@@ -195,7 +204,7 @@ test "she can work on her own design in one tab, and on a link's in another" {
 }
 
 test "someone with no design of their own keeps the link's" {
-  open_tab(`/?design={"shed":{"cubicles":1}}`).close()
+  open_design(Choices { shed: Shed { cubicles: 1 } }).close()
   tab = open_tab("/")
   expect tab.is_checked("Cubicles: 1") and tab.count(css(".link-notice")) == 0
 }
@@ -211,9 +220,9 @@ fn open_in_chromium() -> BrowserTab {
 test "after Back from one link to another, a reload keeps the design and its changes" {
   tab = open_in_chromium()
   tab.click("Cubicles: 3")
-  tab.visit(`/?design={"shed":{"cubicles":1}}`)
+  tab.visit(link_to(Choices { shed: Shed { cubicles: 1 } }))
   tab.click("Timers: 5 min")
-  tab.visit(`/?design={"shed":{"cubicles":4}}`)
+  tab.visit(link_to(Choices { shed: Shed { cubicles: 4 } }))
   tab.back()
   expect tab.is_checked("Cubicles: 1") and tab.is_checked("Timers: 5 min")
   tab.reload()
@@ -225,7 +234,7 @@ test "after Back from one link to another, a reload keeps the design and its cha
 test "after Back from a link to her own design, a reload keeps hers" {
   tab = open_in_chromium()
   tab.click("Cubicles: 3")
-  tab.visit(`/?design={"shed":{"cubicles":1}}`)
+  tab.visit(link_to(Choices { shed: Shed { cubicles: 1 } }))
   tab.back()
   tab.click("Timers: 5 min")
   expect tab.is_checked("Cubicles: 3") and tab.count(css(".link-notice")) == 0
@@ -257,7 +266,7 @@ test "wherever Back and Forward lead, a reload keeps what's on show, and her own
   tab = open_in_chromium()
   tab.click("Cubicles: 3")
   for (cubicles, step) in [(1, "Timers: 5 min"), (4, last_step)] {
-    tab.visit("/?design=" + json.fill(`{"shed":{"cubicles":?}}`, cubicles))
+    tab.visit(link_to(Choices { shed: Shed { cubicles } }))
     tab.click(step)
   }
 
@@ -291,7 +300,7 @@ test "nothing that she does with a link changes her own design, unless she keeps
   hers = tab.stored(:local, "shower-block")
   for dabble in [Dabble.follow(link)] + dabbles {
     match dabble {
-      :follow(choices) => tab.visit("/?design={json.encode(choices)}")
+      :follow(choices) => tab.visit(link_to(choices))
       :pick(count) => click_each(tab, ["The shed", "Cubicles: {count}"])
       :slide(flow) => {
         tab.click("The field")

@@ -1,6 +1,5 @@
-import json
-import test_tabs { css, open_tab }
-import ../helpers { click_each, open_and_click, open_small_morning, open_weak_morning }
+import test_tabs { css }
+import ../helpers { click_each, open_and_click, open_design, open_small_morning, open_weak_morning }
 import ../rules/choices { Cable, Choices, Field, Hookup, Shed }
 import ../rules/equipment { ColdTank, Heater, RoomHeater }
 
@@ -57,8 +56,11 @@ test "Easter's colder mains turn lukewarm showers cold, at the same times" {
 // One goes in every seven minutes from 7:20, so by ten 22 have left and 23 have had their 18
 // litres. The 24th is Yasmin, who has been queueing since 7:51.
 test "the verdict and the cost take in the whole morning, right up to ten" {
-  shed = `"shed":{"cubicles":1,"head":"eco","timer":"three","sink":"no_sink"}`
-  tab = open_tab("/?design=\{{shed}," + `"field":{"party":6,"pace":"rush"}}`)
+  tab = open_design(Choices {
+    shed: Shed { cubicles: 1, head: :eco, timer: :three, sink: :no_sink },
+    field: Field { party: 6, pace: :rush },
+  })
+
   expect tab.texts(css(".complaint-unserved")) == ["still waiting at ten × 8"]
   expect tab.texts(css(".verdict dd"))[1] == "at least 129 min"
   expect tab.texts(css("#running-cost td:nth-child(2)"))[0] == "{23 * 18 * 3 / 2} L"
@@ -73,8 +75,11 @@ test "a long wait is marked as bad, even if everyone is served in the end" {
 
 // Five 6 amp hookups leave 460 W of a 32 amp cable. The lights take 150, and the pump 450.
 test "when it's the pump that overloads the cable, she's told so, and can do without it" {
-  shed = `"shed":{"heater":"gas_boiler","cold_tank":"small"}`
-  tab = open_tab("/?design=\{{shed}," + `"field":{"cable":"amps_32"}}`)
+  tab = open_design(Choices {
+    shed: Shed { heater: :gas_boiler, cold_tank: :small },
+    field: Field { cable: :amps_32 },
+  })
+
   expect tab.texts(css(".verdict .alert")) == [
     "The 100 L cold tank is ruled out. Its pump needs 2.0 A, and the hookups and lights leave 1.3 A.",
   ]
@@ -84,7 +89,11 @@ test "when it's the pump that overloads the cable, she's told so, and can do wit
 }
 
 test "when the hookups leave no room for the pump or the heater, she's told of both" {
-  tab = open_tab(`/?design={"shed":{"cold_tank":"medium"},"field":{"hookup":"amps_16"}}`)
+  tab = open_design(Choices {
+    shed: Shed { cold_tank: :medium },
+    field: Field { hookup: :amps_16 },
+  })
+
   expect tab.texts(css(".verdict .alert")) == [
     "The 250 L cold tank is ruled out, since the cable is 17.7 A over without its pump.",
     "Every heater is ruled out, since the cable is 17.7 A over without one. It needs fewer or smaller hookups, or a bigger cable.",
@@ -97,9 +106,11 @@ test "on every tight supply, the pump is blamed just when it doesn't fit, and ne
   spare_amps = cable.amps - hookups * hookup.amps
   if spare_amps > 4 { return }
 
-  field = "\"cable\":\"{cable.name}\",\"hookups\":{hookups},\"hookup\":\"{hookup.name}\""
-  shed = `"shed":{"heater":"gas_instant","cold_tank":"small"}`
-  tab = open_tab("/?design=\{{shed}," + `"field":{"party":1,` + field + "}}")
+  tab = open_design(Choices {
+    shed: Shed { heater: :gas_instant, cold_tank: :small },
+    field: Field { cable, hookups, hookup, party: 1 },
+  })
+
   expect tab.is_checked("Heater: LPG instant") == (spare_amps >= 1)
   expect tab.texts(css(".verdict .alert")).any(said => said.contains("pump")) == (spare_amps < 3)
   for litres in [100, 250, 500] {
@@ -152,7 +163,7 @@ fn power_figures(sentence: Str) -> List<(F64, Text)> {
 
 test "however narrowly a part is ruled out, what it needs reads as more than what's left" {
   set_time_limit(120s)
-  tab = open_tab("/?design={json.encode(each(near_misses()))}")
+  tab = open_design(each(near_misses()))
   reasons = tab.texts(css(".verdict .alert"))
   expect not reasons.is_empty()
   for reason in reasons {

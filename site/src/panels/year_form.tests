@@ -1,7 +1,8 @@
-import json
 import test_tabs { BrowserTab, css, open_tab, wait }
-import ../helpers { add_bank_holiday, enter, open_and_click, year_totals }
-import ../rules/choices { Choices }
+import ../helpers {
+  add_bank_holiday, enter, open_and_click, open_design, reloaded_and_linked, year_totals,
+}
+import ../rules/choices { Choices, Shed, Tariff }
 import ../words { pounds_and_pence }
 
 with test_tabs
@@ -77,10 +78,7 @@ test "the morning under The field never changes her year, but a new row copies i
 test "a row that she adds is counted, and a reload and a link keep it" {
   tab = open_tab("/")
   add_bank_holiday(tab)
-  tab.click("Copy link")
-  query = tab.copied()?.cut('?').1 else panic("no design was copied")
-  tab.reload()
-  for opened in [tab, open_tab("/?{query}", browser: "van")] {
+  for opened in reloaded_and_linked(tab) {
     expect entries(opened)[3..] == ["summer 5 rush 3"]
     expect year_totals(opened)[..2] == ["575 of 1,775", "£1,004.45"]
   }
@@ -160,7 +158,7 @@ test "whatever the design, a row reads as the page does once it shows that morni
   choices: Choices,
 ) {
   set_time_limit(120s)
-  tab = open_tab("/?design={json.encode(choices)}")
+  tab = open_design(choices)
   row = choices.year.rows.size
   [good, lukewarm, longest_wait, cost] = figures(tab, row) else panic("a figure is missing")
   tab.click("Show this morning, row {row}")
@@ -177,7 +175,7 @@ test "whatever the design, a row reads as the page does once it shows that morni
 }
 
 test "at any width, nothing in the year has to be scrolled sideways" {
-  tab = open_tab(`/?design={"shed":{"cubicles":1}}`)
+  tab = open_design(Choices { shed: Shed { cubicles: 1 } })
   for width in [320, 360, 660, 830, 1000, 1200, 1210, 1400] {
     tab.resize(width, 800)
     expect not tab.overflows_horizontally(css("html"))
@@ -191,12 +189,12 @@ test "at any width, nothing in the year has to be scrolled sideways" {
 }
 
 test "the fullest year can be kept for the longest, at the highest rates" {
-  rows = [60, 60, 60, 60, 60, 65].map(
-    days => json.fill(`{"season":"easter","party":6,"pace":"rush","days":?}`, days)
-  )
-  year = `"year":{"years_kept":20,"rows":[` + rows.join(",") + "]}"
-  tariff = `"tariff":{"electricity":9999,"lpg":9999,"water":9999,"evening":200}`
-  tab = open_tab("/?design=\{{year},{tariff}}")
+  easter = Row { season: :easter, party: 6, pace: :rush, days: 60 }
+  tab = open_design(Choices {
+    year: Year { rows: List.filled(5, easter) + [Row { ..easter, days: 65 }], years_kept: 20 },
+    tariff: Tariff { electricity: 9999, lpg: 9999, water: 9999, evening: 200 },
+  })
+
   day = figures(tab, 6)[3].replace("£", "").replace(",", "").replace(".", "").cut(' ').0
   pence = day.to_int() else panic("the day has no cost")
   expect pence > 100_000 and year_totals(tab)[0].ends_with(" of 10,950")

@@ -1,5 +1,6 @@
 import test_tabs { css, open_tab }
-import ../helpers { click_each, open_and_click, open_small_morning, open_weak_morning }
+import ../helpers { click_each, open_and_click, open_design, open_small_morning, open_weak_morning }
+import ../rules/choices { Choices, Field, Shed }
 
 with test_tabs
 
@@ -101,10 +102,17 @@ test "the room heater is drawn if it's fitted, and glows until ten at Easter and
 
 test "the room heater is clear of the campers, the showers and the labels, in the busiest shed" {
   set_time_limit(120s)
-  shed = `"shed":{"head":"drench","timer":"seven","hot_tank":"huge","cold_tank":"large",`
-    + `"sink":"double","room_heater":"two_kw","cubicles":`
-    + "{each(1..=4)}}"
-  tab = open_tab("/?design=\{{shed}," + `"field":{"party":6,"pace":"rush","season":"easter"}}`)
+  shed = Shed {
+    cubicles: each(1..=4),
+    head: :drench,
+    timer: :seven,
+    hot_tank: :huge,
+    cold_tank: :large,
+    sink: :double,
+    room_heater: :two_kw,
+  }
+
+  tab = open_design(Choices { shed, field: Field { party: 6, pace: :rush, season: :easter } })
   tab.resize(1400, 900)
   heater = tab.bounding_box(css(".room-heater"))
   expect tab.count(css(".bubble")) > 0
