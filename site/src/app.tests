@@ -1,5 +1,5 @@
 import test_tabs { css, open_tab }
-import ./helpers { click_each, open_and_click, open_design }
+import ./helpers { click_each, open_and_click, open_design, verdict_costs }
 import ./rules/choices { Choices, Field, Shed }
 import ./rules/equipment { Heater }
 
@@ -131,7 +131,7 @@ test "a pump that overloads the cable goes with its tank, and both come back wit
   ])
   expect tab.texts(css(".load")) == ["32 A cable, carrying 31.0 A with everything on"]
   expect tab.texts(css(".verdict h2")) == ["9 of 20 campers get a good shower"]
-  expect tab.texts(css(".verdict dd"))[3..] == ["£2,520", "£10.56 a day"]
+  expect verdict_costs(tab) == ["£2,520", "£10.56 a day"]
   expect tab.count(css(".cold-tank, .lane-cold_tank")) == 0
   expect tab.count(css(".heater-gas_instant")) == 1
   for words in ["Booster pump", "Pump", "roof bear"] {
@@ -141,7 +141,7 @@ test "a pump that overloads the cable goes with its tank, and both come back wit
   tab.reload()
   click_each(tab, ["The field", "Power cable: 40 A", "The shed"])
   expect tab.is_checked("Cold tank: 250 L") and tab.is_checked("Heater: LPG instant")
-  expect tab.texts(css(".verdict dd"))[3..] == ["£2,970", "£11.27 a day"]
+  expect verdict_costs(tab) == ["£2,970", "£11.27 a day"]
   expect tab.count(css(".cold-tank")) == 1 and tab.count(css("dl .lane-cold_tank")) == 1
   for words in ["Booster pump", "Pump", "roof bear"] { expect tab.has_text(css(".sheet"), words) }
 }

@@ -69,6 +69,18 @@ pub fn open_on_touch_screen(width: Int) -> BrowserTab {
   tab
 }
 
+pub fn clock(tab: BrowserTab) -> Text { tab.texts(css(".clock")).join("") }
+
+// The figure that the verdict gives under a label, such as "Longest wait".
+pub fn verdict_figure(tab: BrowserTab, label: Str) -> Text {
+  at = tab.texts(css(".verdict dt")).find(label) else panic("the verdict has no {label}")
+  tab.texts(css(".verdict dd"))[at]
+}
+
+pub fn verdict_costs(tab: BrowserTab) -> List<Text> {
+  [verdict_figure(tab, "Equipment"), verdict_figure(tab, "Running cost")]
+}
+
 // The good showers in the year, its running cost and the cost to own.
 pub fn year_totals(tab: BrowserTab) -> List<Text> { tab.texts(css("#year dd")) }
 

@@ -1,8 +1,7 @@
-import test_tabs { BrowserTab, css, open_tab, wait }
+import test_tabs { css, open_tab, wait }
+import ./helpers { clock }
 
 with test_tabs
-
-fn clock_shown(tab: BrowserTab) -> Text { tab.texts(css(".clock")).join("") }
 
 // Each wait runs a little over, so that the clock isn't read on the turn of a minute.
 test "the morning plays from seven at three minutes a second, and waits while it's paused" {
@@ -11,12 +10,12 @@ test "the morning plays from seven at three minutes a second, and waits while it
   wait(2200ms)
   tab.click("Pause")
   wait(5s)
-  expect clock_shown(tab) == "7:06"
+  expect clock(tab) == "7:06"
 
   tab.click("Slow")
   tab.click("Play on")
   wait(3s)
-  expect clock_shown(tab) == "7:09"
+  expect clock(tab) == "7:09"
 }
 
 test "it stops at ten, and can be played again" {
@@ -25,10 +24,10 @@ test "it stops at ten, and can be played again" {
   tab.click("Fast")
   tab.click("Play the morning")
   wait(25s)
-  expect clock_shown(tab) == "10:00"
+  expect clock(tab) == "10:00"
 
   tab.click("Play the morning")
-  expect clock_shown(tab) == "7:00" and tab.is_visible("Pause")
+  expect clock(tab) == "7:00" and tab.is_visible("Pause")
 }
 
 test "a change to the shed redraws it, and the morning plays on" {
@@ -38,5 +37,5 @@ test "a change to the shed redraws it, and the morning plays on" {
   expect tab.count(css(".door")) == 2
   tab.click("Cubicles: 4")
   wait(1s)
-  expect tab.count(css(".door")) == 4 and clock_shown(tab) == "7:06"
+  expect tab.count(css(".door")) == 4 and clock(tab) == "7:06"
 }

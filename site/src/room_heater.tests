@@ -1,6 +1,7 @@
 import test_tabs { BrowserTab, css, wait }
 import ./helpers {
-  click_each, enter, open_and_click, open_design, reloaded_and_linked, year_totals,
+  click_each, enter, open_and_click, open_design, reloaded_and_linked, verdict_costs,
+  verdict_figure, year_totals,
 }
 import ./rules/choices { Choices, Field, Shed }
 
@@ -26,8 +27,8 @@ test "in August it's bought but not run, and it's one step to undo" {
   tab = open_and_click(["Room heater: 2 kW"])
   expect its_figures(tab, "#equipment") == ["1", "£70"] and price(tab) == "£1,990"
   expect tab.texts(css(".verdict h2")) == ["6 of 20 campers get a good shower"]
-  verdict = tab.texts(css(".verdict dd"))
-  expect verdict[0].starts_with("7:59") and verdict[3..] == ["£1,990", "£9.95 a day"]
+  expect verdict_figure(tab, "First lukewarm").starts_with("7:59")
+  expect verdict_costs(tab) == ["£1,990", "£9.95 a day"]
   expect its_figures(tab, "#running-cost").is_empty()
 
   tab.click("Undo")

@@ -1,5 +1,7 @@
 import test_tabs { BrowserTab, css, open_tab, wait }
-import ./helpers { add_bank_holiday, click_each, enter, open_and_click, open_design, year_totals }
+import ./helpers {
+  add_bank_holiday, click_each, clock, enter, open_and_click, open_design, year_totals,
+}
 import ./rules/choices { Choices }
 import ./rules/year { Row, Year }
 
@@ -93,7 +95,7 @@ test "she can look around during the year's search, and what she's typing outlas
   click_each(tab, [find, "The field", "Download"])
   tab.type("Time of day", "30")
   tab.type("Days, row 1", "12")
-  expect tab.is_disabled("Trying every shed…") and tab.texts(css(".clock")) == ["7:30"]
+  expect tab.is_disabled("Trying every shed…") and clock(tab) == "7:30"
   wait(2s)
   expect year_totals(tab)[0] == "45 of 45" and tab.has_text(css(".toast"), "everyone all year")
   tab.press("enter")

@@ -1,5 +1,5 @@
 import test_tabs { css }
-import ../helpers { click_each, open_and_click, open_design, open_small_morning }
+import ../helpers { click_each, open_and_click, open_design, open_small_morning, verdict_figure }
 import ../rules/choices { Choices, Field, Pace, Shed }
 import ../rules/equipment { Timer }
 import ../rules/morning { Morning }
@@ -30,7 +30,7 @@ test "those who never get in are listed too, with no figures for a shower" {
 
 test "a wait that's still going on at ten is given as a least, and no other is" {
   tab = open_and_click(["Cubicles: 1", "Each camper's morning", "Download"])
-  expect tab.texts(css(".verdict dd"))[1] == "at least 94 min"
+  expect verdict_figure(tab, "Longest wait") == "at least 94 min"
   expect tab.has_text(css("#morning-summary"), "the longest wait is at least 94 min.")
   expect tab.downloads()[0].text().contains("the longest wait is at least 94 min.")
 
@@ -44,7 +44,7 @@ test "a wait that's still going on at ten is given as a least, and no other is" 
     == ["Jo at least 75 min", "Mali at least 94 min", "Una at least 85 min"]
 
   click_each(tab, ["The field", "People on each pitch: 3"])
-  expect tab.texts(css(".verdict dd"))[1] == "57 min"
+  expect verdict_figure(tab, "Longest wait") == "57 min"
   expect not tab.has_text(css(".results"), "at least 57")
 }
 
@@ -71,7 +71,7 @@ test "wherever a wait is given as a plain figure, it would have been no longer a
 
   most = at_ten.map(camper => camper.waited.ceil_div(6)).max() else 0
   longest = "{if cut_off.is_empty() { "" } else { "at least " }}{most} min"
-  expect tab.texts(css(".verdict dd"))[1] == longest
+  expect verdict_figure(tab, "Longest wait") == longest
   expect tab.has_text(css("#morning-summary"), "wait is {longest}.")
   expect tab.downloads()[0].text().contains("wait is {longest}.")
 }

@@ -1,12 +1,10 @@
 import test_tabs { BoundingBox, BrowserTab, css, wait }
-import ../helpers { open_on_touch_screen, year_totals }
+import ../helpers { clock, open_on_touch_screen, year_totals }
 
 with test_tabs
 
 const pipe = "Water pipe"
 const charts = "Time of day"
-
-fn clock(tab: BrowserTab) -> Text { tab.texts(css(".clock"))[0] }
 
 // The figure that's shown, and where the knob is.
 fn shows_flow(tab: BrowserTab, flow: Int) -> Bool {

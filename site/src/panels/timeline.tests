@@ -1,5 +1,5 @@
 import test_tabs { css, open_tab, wait }
-import ../helpers { open_small_morning, open_weak_morning }
+import ../helpers { clock, open_small_morning, open_weak_morning }
 
 with test_tabs
 
@@ -18,7 +18,7 @@ test "picking a time gives that moment's readings, and the picture agrees" {
 
   tab.type("Time of day", "45")
   expect tab.texts(css(".timeline dd")) == ["1 person", "2.45 bar", "40 °C"]
-  expect tab.texts(css(".clock")) == ["7:45"] and tab.count(css(".spray")) == 1
+  expect clock(tab) == "7:45" and tab.count(css(".spray")) == 1
 }
 
 // 7.2 kW can only lift 6 litres a minute from 15 degrees to 32.2.
@@ -40,16 +40,16 @@ test "picking a time stops the clock, which then plays on from there" {
   wait(1s)
   tab.type("Time of day", "120")
   wait(1s)
-  expect tab.texts(css(".clock")) == ["9:00"]
+  expect clock(tab) == "9:00"
   tab.click("Play on")
   wait(1200ms)
-  expect tab.texts(css(".clock")) == ["9:03"]
+  expect clock(tab) == "9:03"
 }
 
 test "the pressure is drawn as trouble just while it's weak, and the page opens on that" {
   tab = open_weak_morning()
   expect tab.attribute(css("svg.lane-pressure .trouble"), "d") == "M0 0H228V30H243V0H1081V0z"
-  expect tab.texts(css(".clock")) == ["7:38"]
+  expect clock(tab) == "7:38"
 }
 
 // Alun washes up from 7:49, while Dai is dressing.

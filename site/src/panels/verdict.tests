@@ -1,5 +1,7 @@
 import test_tabs { css }
-import ../helpers { click_each, open_and_click, open_design, open_small_morning, open_weak_morning }
+import ../helpers {
+  click_each, open_and_click, open_design, open_small_morning, open_weak_morning, verdict_figure,
+}
 import ../rules/choices { Cable, Choices, Field, Hookup, Shed }
 import ../rules/equipment { ColdTank, Heater, RoomHeater }
 
@@ -62,7 +64,7 @@ test "the verdict and the cost take in the whole morning, right up to ten" {
   })
 
   expect tab.texts(css(".complaint-unserved")) == ["still waiting at ten × 8"]
-  expect tab.texts(css(".verdict dd"))[1] == "at least 129 min"
+  expect verdict_figure(tab, "Longest wait") == "at least 129 min"
   expect tab.texts(css("#running-cost td:nth-child(2)"))[0] == "{23 * 18 * 3 / 2} L"
 }
 
@@ -70,7 +72,7 @@ test "a long wait is marked as bad, even if everyone is served in the end" {
   tab = open_small_morning()
   click_each(tab, ["Hot tank: 500 L", "The field", "People on each pitch: 2"])
   expect tab.count(css(".complaint-long_wait")) == 1 and tab.count(css(".complaint-unserved")) == 0
-  expect tab.texts(css(".is-bad")) == [tab.texts(css(".verdict dd"))[1]]
+  expect tab.texts(css(".is-bad")) == [verdict_figure(tab, "Longest wait")]
 }
 
 // Five 6 amp hookups leave 460 W of a 32 amp cable. The lights take 150, and the pump 450.

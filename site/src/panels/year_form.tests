@@ -1,6 +1,7 @@
 import test_tabs { BrowserTab, css, open_tab, wait }
 import ../helpers {
-  add_bank_holiday, enter, open_and_click, open_design, reloaded_and_linked, year_totals,
+  add_bank_holiday, enter, open_and_click, open_design, reloaded_and_linked, verdict_costs,
+  verdict_figure, year_totals,
 }
 import ../rules/choices { Choices, Shed, Tariff }
 import ../words { pounds_and_pence }
@@ -54,13 +55,13 @@ test "August's cheapest shed lets Easter down, and she can go and see that morni
 
   tab.click("Show this morning, row 1")
   expect tab.texts(css(".verdict h2")) == ["2 of 15 campers get a good shower"]
-  expect tab.texts(css(".verdict dd"))[3..] == ["£3,400", "£7.92 a day"]
+  expect verdict_costs(tab) == ["£3,400", "£7.92 a day"]
   expect year_totals(tab) == totals
     and tab.count(css("#year tr:first-child [aria-current=true]")) == 1
 
   tab.click("Undo")
   expect tab.texts(css(".verdict h2")) == ["All 20 campers get a good shower"]
-  expect tab.texts(css(".verdict dd"))[3] == "£3,400"
+  expect verdict_figure(tab, "Equipment") == "£3,400"
 }
 
 test "the morning under The field never changes her year, but a new row copies it" {
@@ -168,10 +169,10 @@ test "whatever the design, a row reads as the page does once it shows that morni
     tab.texts(css(".verdict h2"))[0].replace("None of the", "0 of").replace("All", "{happy} of")
   expect headline.starts_with("{happy} of {everyone else ""} ")
 
-  verdict = tab.texts(css(".verdict dd"))
-  expect verdict[0].cut(',').0 == lukewarm and verdict[1] == longest_wait
+  expect verdict_figure(tab, "First lukewarm").cut(',').0 == lukewarm
+  expect verdict_figure(tab, "Longest wait") == longest_wait
   mark = if tab.count(css("#running-cost .caveat")) > 0 { " (understated)" } else { "" }
-  expect verdict[4].replace(" a day", mark) == cost
+  expect verdict_figure(tab, "Running cost").replace(" a day", mark) == cost
 }
 
 test "at any width, nothing in the year has to be scrolled sideways" {

@@ -1,5 +1,7 @@
 import test_tabs { css, open_tab }
-import ../helpers { click_each, open_and_click, open_design, open_small_morning, open_weak_morning }
+import ../helpers {
+  click_each, clock, open_and_click, open_design, open_small_morning, open_weak_morning,
+}
 import ../rules/choices { Choices, Field, Shed }
 
 with test_tabs
@@ -30,7 +32,7 @@ test "a heater that's ruled out isn't drawn, and nor is its tank" {
 // Alun is the first to come, at 7:10, and the water runs once he has undressed.
 test "with no heater, the picture opens on the first camper under a cold shower" {
   tab = open_and_click(["Timers: 5 min", "The field", "Each hookup: 10 A"])
-  expect tab.texts(css(".clock")) == ["7:11"]
+  expect clock(tab) == "7:11"
   expect tab.count(css(".camper")) == 20 and tab.count(css(".camper.in_tent")) == 19
   expect tab.count(css(".camper.showering")) == 1 and tab.count(css(".shower .spray")) == 1
   expect tab.texts(css(".temperature")) == ["15 °C"]
