@@ -1,112 +1,64 @@
-import test_tabs { BrowserTab, css, open_tab, wait }
-import ./helpers {
-  add_bank_holiday, click_each, clock, enter, open_and_click, open_design, year_totals,
-}
+import test_tabs { css, open_tab, wait }
+import ./helpers { click_each, link_to, open_design, open_small_morning }
 import ./rules/choices { Choices }
-import ./rules/year { Row, Year }
 
 with test_tabs
 
-const find = "Find the best for my year"
-
-// One row of five campers keeps a whole search short.
-fn open_short_year() -> BrowserTab {
-  row = Row { season: :easter, party: 1, pace: :lazy, days: 9 }
-  open_design(Choices { year: Year { rows: [row] } })
+// The 6 kW immersion and the 300 L tank would help too, but less.
+test "each part of the shed offers its best change, and the best three of those are shown" {
+  tab = open_tab("/")
+  wait(1s)
+  expect tab.texts(css(".tip strong"))
+    == ["Fit eco heads", "Switch to the LPG boiler", "Use a 500 L hot tank"]
+  expect tab.texts(css(".tip small"))
+    == ["10 good showers, £30 more", "9 good showers, £1,540 more", "8 good showers, £860 more"]
 }
 
-test "the best shed for her year pleases everyone, and is one step to undo" {
-  set_time_limit(120s)
-  tab = open_tab("/")
-  tab.click(find)
-  wait(2s)
-  for choice in [
-    "Cubicles: 4",
-    "Shower heads: Eco",
-    "Heater: 2.8 kW heat pump",
-    "Hot tank: 500 L",
-    "Cold tank: None",
-  ] {
-    expect tab.is_checked(choice)
-  }
+test "a shed that pleases everyone is offered savings, largest first" {
+  tab = open_small_morning()
+  wait(1s)
+  expect tab.is_visible("Could it be cheaper?")
+  expect tab.texts(css(".tip strong")) == ["Use a 120 L hot tank", "Fit standard heads"]
+  expect tab.texts(css(".tip small")) == ["5 good showers, £160 less", "5 good showers, £15 less"]
+}
 
-  expect tab.texts(css("#equipment .total strong")) == ["£5,500"]
-  expect year_totals(tab) == ["1,700 of 1,700", "£579.80", "£8,399.00"]
-  expect tab.has_text(css(".toast"), "This shed pleases everyone all year")
-  expect not tab.has_text(css("#year"), "are understated") and tab.count(css("#year .danger")) == 0
+test "tips for an earlier shed can't be taken" {
+  tab = open_small_morning()
+  wait(1s)
+  tab.click("Cubicles: 2")
+  expect tab.is_disabled("Use a 120 L hot tank")
+  wait(1s)
+  expect tab.is_enabled("Build 1 cubicle")
+}
+
+// Both heaters are ruled out, so the two sheds are built alike. But without the pump, 40 amps would
+// carry the immersion.
+test "the tips are tried again when one heater that's ruled out gives way to another" {
+  field = Field { cable: :amps_40, hookups: 0 }
+  tab = open_design(Choices { shed: Shed { heater: :instant_11, cold_tank: :small }, field })
+  tab.visit(link_to(Choices { shed: Shed { heater: :immersion_9, cold_tank: :small }, field }))
+  wait(1s)
+  expect tab.is_enabled("Do without a cold tank")
 
   tab.click("Undo")
-  expect tab.is_disabled("Start again") and tab.is_disabled("Undo")
-  expect tab.has_text(css("#year"), "are understated")
+  expect tab.is_disabled("Do without a cold tank")
+  wait(1s)
+  expect not tab.is_visible("Do without a cold tank")
 }
 
-test "the year's search names the row that falls short, and no other" {
-  set_time_limit(120s)
-  tab = open_tab("/")
-  add_bank_holiday(tab)
-  tab.click(find)
-  wait(2s)
-  for choice in [
-    "Cubicles: 4", "Shower heads: Eco", "Heater: LPG boiler", "Hot tank: 500 L", "Cold tank: 250 L",
-  ] {
-    expect tab.is_checked(choice)
-  }
+// A 6 litre pipe is just where a cold tank would help most.
+test "with her cold tank ruled out, there are tips for the rest, and taking one doesn't forget it" {
+  tab = open_design(Choices {
+    shed: Shed { heater: :gas_instant, cold_tank: :medium },
+    field: Field { cable: :amps_32, pipe_flow: 6 },
+  })
 
-  expect year_totals(tab)[0] == "1,742 of 1,775" and year_totals(tab)[2] == "£10,395.10"
-  expect tab.has_text(css(".toast"), "falls short on August, 5 a pitch, Rush (14 of 25).")
-}
+  wait(1s)
+  expect not tab.has_text(css(".tips"), "cold tank")
+  promised = tab.texts(css(".tip small"))[0].cut(' ').0
+  tab.click(css(".tip:first-child"))
+  expect tab.texts(css(".verdict h2"))[0].starts_with("{promised} of 20")
 
-test "the year's search says so when no heater fits, and changes nothing" {
-  tab = open_and_click(["The field", "Each hookup: 16 A"])
-  before = tab.stored(:local, "shower-block")
-  tab.click(find)
-  wait(2s)
-  expect tab.has_text(css(".toast"), "No heater fits this cable")
-  expect tab.stored(:local, "shower-block") == before
-}
-
-test "any change during the year's search stops it, and is kept" {
-  set_time_limit(120s)
-  tab = open_short_year()
-  before = tab.stored(:local, "shower-block")
-  tab.click(find)
-  wait(5ms)
-  expect tab.is_disabled("Trying every shed…")
-  match each("shed", "field", "rate", "years", "row", "show", "undo", "other tab") {
-    "shed" => tab.click("Cubicles: 3")
-    "field" => click_each(tab, ["The field", "Season: October"])
-    "rate" => enter(tab, "Water, pence a m³", "210.01")
-    "years" => enter(tab, "Years I'll keep the shed", "6")
-    "row" => enter(tab, "Days, row 1", "10")
-    "show" => tab.click("Show this morning, row 1")
-    "undo" => tab.click("Undo")
-    else => tab.store(:local, "shower-block", `{"tariff":{"evening":51}}`)
-  }
-
-  changed = tab.stored(:local, "shower-block")
-  wait(2s)
-  expect changed != before and tab.stored(:local, "shower-block") == changed
-  expect tab.is_enabled(find) and tab.has_text(css(".toast"), "has stopped")
-}
-
-test "she can look around during the year's search, and what she's typing outlasts it" {
-  set_time_limit(120s)
-  tab = open_short_year()
-  click_each(tab, [find, "The field", "Download"])
-  tab.type("Time of day", "30")
-  tab.type("Days, row 1", "12")
-  expect tab.is_disabled("Trying every shed…") and clock(tab) == "7:30"
-  wait(2s)
-  expect year_totals(tab)[0] == "45 of 45" and tab.has_text(css(".toast"), "everyone all year")
-  tab.press("enter")
-  expect year_totals(tab)[0] == "60 of 60"
-}
-
-test "when both searches run at once, the first to finish stands" {
-  set_time_limit(120s)
-  tab = open_and_click([find, "Find the cheapest that works"])
-  wait(2s)
-  expect tab.is_checked("Heater: LPG instant") and tab.is_enabled(find)
-  tab.click("Undo")
-  expect tab.is_disabled("Undo")
+  click_each(tab, ["The field", "Power cable: 40 A", "The shed"])
+  expect tab.is_checked("Cold tank: 250 L")
 }
