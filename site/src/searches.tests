@@ -1,7 +1,7 @@
 import test_tabs { BrowserTab, css, open_tab, wait }
 import ./helpers {
   add_bank_holiday, click_each, clock, enter, open_and_click, open_design, open_small_morning,
-  year_totals,
+  verdict_costs, year_totals,
 }
 import ./rules/choices { Choices }
 import ./rules/year { Row, Year }
@@ -34,6 +34,22 @@ test "a choice that's made during the search stands" {
   tab.click("Cubicles: 1")
   wait(1s)
   expect tab.is_checked("Cubicles: 1") and tab.is_enabled("Find the cheapest that works")
+}
+
+test "a new rate doesn't stop the search for the cheapest, and is kept" {
+  tab = open_and_click(["Find the cheapest that works"])
+  enter(tab, "Electricity, pence a kWh", "30")
+  expect tab.is_disabled("Trying sheds…")
+  wait(1s)
+  expect verdict_costs(tab) == ["£3,400", "£8.84 a day"]
+  expect tab.value("Electricity, pence a kWh") == "30" and tab.count(css(".toast")) == 1
+}
+
+test "a change to the shed stops the search for the cheapest, with no message" {
+  tab = open_and_click(["Find the cheapest that works", "Timers: 5 min"])
+  wait(1s)
+  expect verdict_costs(tab) == ["£2,110", "£9.13 a day"]
+  expect tab.is_enabled("Find the cheapest that works") and tab.count(css(".toast")) == 0
 }
 
 test "the search says so when no heater fits" {

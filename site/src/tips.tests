@@ -1,5 +1,5 @@
 import test_tabs { css, open_tab, wait }
-import ./helpers { click_each, link_to, open_design, open_small_morning }
+import ./helpers { click_each, link_to, open_and_click, open_design, open_small_morning }
 import ./rules/choices { Choices }
 
 with test_tabs
@@ -61,4 +61,12 @@ test "with her cold tank ruled out, there are tips for the rest, and taking one 
 
   click_each(tab, ["The field", "Power cable: 40 A", "The shed"])
   expect tab.is_checked("Cold tank: 250 L")
+}
+
+test "where it's only the timers that let campers down, the one tip is to do without" {
+  tab = open_and_click(["Timers: 3 min", "The field", "People on each pitch: 1"])
+  wait(1s)
+  expect tab.texts(css(".verdict h2")) == ["3 of 5 campers get a good shower"]
+  expect tab.texts(css(".tip strong")) == ["Do without timers"]
+  expect tab.texts(css(".tip small")) == ["5 good showers, £190 less"]
 }

@@ -42,3 +42,11 @@ test "a heater goes when the hookups grow, and comes back when they shrink" {
   tab.click("The shed")
   expect tab.is_checked("Heater: 3 kW immersion")
 }
+
+test "with one hookup every heater fits, and a screen reader is told each one's amps and price" {
+  tab = open_and_click(["The field", "Pitches with a hookup: 1", "The shed"])
+  expect tab.count(css(".heaters .ruled-out")) == 0
+  description =
+    tab.attribute("Heater: 10.8 kW instant", "aria-describedby") else panic("it has none")
+  expect tab.texts(css(".tile #{description}")) == ["47.0 A · £280"]
+}

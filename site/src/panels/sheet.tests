@@ -14,6 +14,22 @@ test "the equipment list follows the choices" {
   expect tab.has_text(css("#questions"), "Gas Safe") and tab.has_text(css("#questions"), "250 kg")
 }
 
+test "the equipment list says what each kind of heater is, and what it takes" {
+  (heater, detail) = each(
+    ("2.8 kW heat pump", "Air source, heats the tank; takes 1,000 W"),
+    ("LPG boiler", "12 kW, with flue and bottles; takes 120 W"),
+    ("7.2 kW instant", "Heats the water as it passes; takes 7,200 W"),
+  )
+  expect open_and_click(["Heater: {heater}"]).texts(css("#equipment small")).has(detail)
+}
+
+test "the sheet speaks of no hookups, and of one" {
+  tab = open_and_click(["The field", "Pitches with a hookup: 0"])
+  expect tab.has_text(css("#site-summary"), "also feeds no hookups, and carries 13.7 A")
+  tab.click("Pitches with a hookup: 1")
+  expect tab.has_text(css("#site-summary"), "also feeds 1 hookup of 6 A, and carries 19.7 A")
+}
+
 test "the running cost follows each of her rates" {
   tab = open_small_morning()
   expect tab.texts(css("#running-cost td:nth-child(2)"))
@@ -315,6 +331,21 @@ test "the sheet has her year on the page, in the download and in print" {
   expect tab.texts(css("#sheet-year dt")).last() == "Cost to own for 5 years"
   expect tab.texts(css("#sheet-year dd")) == ["560 of 1,700", "£971.60", "£6,778.00"]
   expect tab.has_text(css("#sheet-year"), "Both costs are understated")
+}
+
+test "the download speaks of one day, and of one year" {
+  tab = open_tab("/")
+  enter(tab, "Days, row 1", "1")
+  enter(tab, "Years I'll keep the shed", "1")
+  tab.click("Download")
+  for words in [
+    "- Easter, 3 a pitch, Busy, 1 day: ",
+    "Good showers in the year: 484 of 1,415\n",
+    "The year's running cost: £787.11\n",
+    "Cost to own for 1 year: £2,707.11\n",
+  ] {
+    expect tab.downloads()[0].text().contains(words)
+  }
 }
 
 // The long waits let campers down, but they all get their hot water in the end.
