@@ -107,10 +107,7 @@ fn day_summary(day: Day) -> Text {
 
 // An LPG heater by itself takes too little to ask about.
 fn load_to_pass(built: Plan) -> Text? {
-  if built.shed.has_room_heater() {
-    return "{amps(built.shed.room_heater.load + (built.heater?.load else 0))} of heating"
-  }
-
+  if built.shed.has_room_heater() { return "{amps(built.budget().heating())} of heating" }
   heater = try built.heater
   if heater.burns_gas() { none } else { "a {amps(heater.load)} heater" }
 }

@@ -1,8 +1,8 @@
 // How amounts are written on the page.
+import ./rules/cable { volts }
 import ./rules/campers { Wait }
 import ./rules/clock { ticks_a_minute, time_of_day }
 import ./rules/outcome { Outcome }
-import ./rules/plan { volts }
 import ./rules/year { Row }
 
 pub fn pounds(amount: Int) -> Text { "£{amount.with_commas()}" }

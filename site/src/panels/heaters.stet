@@ -1,5 +1,6 @@
 // The choice of heater, and the cable that limits it.
 import ../design
+import ../rules/cable { Budget }
 import ../rules/choices { Shed }
 import ../rules/equipment { Heater }
 import ../words { amps, pounds }
@@ -15,7 +16,7 @@ pub view Heaters() {
 }
 
 view HeaterTile(heater: Heater) {
-  is_allowed = design.built.budget().allows(heater)
+  is_allowed = design.built.allows_heater(heater)
 
   <label class="tile" class.ruled-out={not is_allowed}>
     <input
@@ -36,28 +37,27 @@ view HeaterTile(heater: Heater) {
 
 pub view CableMeter() {
   budget = design.built.budget()
-  heater_load = design.built.heater?.load else 0
-  room_heater = design.built.shed.room_heater
-  percent_a_watt = 100.0 / F64(max(budget.cable, budget.hookups + budget.lights_and_pump))
+  Budget { cable, hookups, heater, room_heater, .. } = budget
+  percent_a_watt = 100.0 / F64(max(cable, budget.load()))
 
-  <div class="cable-meter" class.overloaded={budget.spare() < 0}>
+  <div class="cable-meter" class.overloaded={design.built.is_overloaded()}>
     <div class="cable-bar" aria-hidden="true">
-      <span class="hookups" style.width="{F64(budget.hookups) * percent_a_watt}%">"Hookups"</span>
-      <span class="extras" style.width="{F64(budget.lights_and_pump) * percent_a_watt}%"></span>
-      <span class="heater" style.width="{F64(heater_load) * percent_a_watt}%">
-        if heater_load * 6 > budget.cable { "Heater" }
+      <span class="hookups" style.width="{F64(hookups) * percent_a_watt}%">"Hookups"</span>
+      <span class="extras" style.width="{F64(budget.lights_and_pump()) * percent_a_watt}%"></span>
+      <span class="heater" style.width="{F64(heater.taken) * percent_a_watt}%">
+        if heater.taken * 6 > cable { "Heater" }
       </span>
-      <span class="room" style.width="{F64(room_heater.load) * percent_a_watt}%">
-        if room_heater.load * 8 > budget.cable { "Room" }
+      <span class="room" style.width="{F64(room_heater.taken) * percent_a_watt}%">
+        if room_heater.taken * 8 > cable { "Room" }
       </span>
     </div>
     <small>
-      if budget.spare() < 0 {
-        "The {design.field.cable.amps} A cable is {amps(-budget.spare())} over, even with no heater."
+      if design.built.is_overloaded() {
+        "The {design.field.cable.amps} A cable is {amps(budget.excess())} over, even with no heater."
       } else {
-        "The {design.field.cable.amps} A cable has {amps(budget.spare())} left for a heater."
+        "The {design.field.cable.amps} A cable has {amps(heater.left)} left for a heater."
       }
-      if room_heater != :unheated { " The room heater takes {amps(room_heater.load)} of that." }
+      if room_heater.taken > 0 { " The room heater takes {amps(room_heater.taken)} of that." }
     </small>
   </div>
 }

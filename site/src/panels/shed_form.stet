@@ -2,7 +2,7 @@
 import ../design
 import ../rules/choices { Cubicles, Shed, cubicle_counts }
 import ../rules/equipment { ColdTank, Head, HotTank, RoomHeater, Sink, Timer }
-import ../rules/plan { Plan, allows_tank }
+import ../rules/plan { Plan }
 import ../words { amps, pounds }
 import ./heaters { Heaters }
 import ./picker { Option, Picker }
@@ -10,7 +10,7 @@ import ./picker { Option, Picker }
 pub view ShedForm() {
   shed = design.shed
   has_hot_tank = not shed.heater.is_instant()
-  does_pump_fit = ColdTank.all.all(tank => allows_tank(tank, design.field))
+  does_pump_fit = ColdTank.all.all(tank => design.built.allows_tank(tank))
 
   <Picker
     name="cubicles"
@@ -60,7 +60,7 @@ pub view ShedForm() {
     options={ColdTank.all.map(value => Option {
       value,
       label: if value == :no_tank { "None" } else { "{value.litres} L" },
-      is_ruled_out: not allows_tank(value, design.field),
+      is_ruled_out: not design.built.allows_tank(value),
     })}
     chosen={shed.cold_tank}
     on.pick={design.set_shed(Shed { ..design.shed, cold_tank: value })}

@@ -60,7 +60,7 @@ view TankRuledOut() {
 
   if design.built.shed.cold_tank == wanted { return }
 
-  spare = design.built.budget().spare()
+  spare = design.built.budget().pump.left
 
   <p class="alert danger" role="alert">
     if spare < 0 {
@@ -76,7 +76,7 @@ view HeaterRuledOut() {
   if design.built.heater is not none { return }
 
   wanted = design.shed.heater
-  spare = design.built.budget().spare()
+  spare = design.built.budget().heater.left
 
   <p class="alert danger" role="alert">
     if spare < 0 {
@@ -93,7 +93,7 @@ view RoomHeaterRuledOut() {
 
   if design.built.shed.room_heater == wanted { return }
 
-  spare = design.built.spare_for_room_heater()
+  spare = design.built.budget().room_heater.left
 
   <p class="alert danger" role="alert">
     if spare < 0 {

@@ -2,7 +2,7 @@
 import ./choices { Cubicles, Field, Shed, cubicle_counts }
 import ./equipment { ColdTank, Head, Heater, HotTank, Timer }
 import ./outcome { Outcome, try_out }
-import ./plan { Plan, allows_tank, loses_its_heater, loses_its_room_heater, pump_overloads }
+import ./plan { Plan, loses_its_heater, loses_its_room_heater, pump_overloads }
 import ./shopping { total_price }
 
 pub type Change =
@@ -83,9 +83,9 @@ pub fn weigh(change: Change, shed: Shed, field: Field, so_far: Outcome) -> Tip? 
         or total_price(Plan(taken, field)) >= total_price(Plan(shed, field)))
   }
 
-  if change is :cold_tank(tank) and not allows_tank(tank, field) { return none }
   asked = change.applied_to(shed)
   (built, changed) = (Plan(shed, field), Plan(asked, field))
+  if change is :cold_tank(tank) and not built.allows_tank(tank) { return none }
   if changed.heater is none or asked == shed { return none }
   if built.shed.has_room_heater() and not changed.shed.has_room_heater() { return none }
 

@@ -51,6 +51,11 @@ pub table ColdTank | litres: Int | price: Int {
   large            | 500         | 260
 }
 
+// The watts that it takes from the cable, which are its pump's.
+pub fn ColdTank.load(self) -> Int {
+  if self == :no_tank { 0 } else { pump_load }
+}
+
 // `price` is for each bowl.
 pub table Sink | label: Str | bowls: Int | is_hot: Bool | price: Int {
   no_sink      | "None"     | 0          | false        | 0

@@ -39,7 +39,7 @@ pub fn find_faults(asked: Shed, field: Field) -> List<Fault> {
 
   built = Plan(asked, field)
   var found = List<Fault>()
-  if built.is_overloaded() { found.push(:overloaded(-built.budget().spare())) }
+  if built.is_overloaded() { found.push(:overloaded(built.budget().excess())) }
   if built.heater is none { found.push(:heater_ruled_out(asked.heater)) }
   if built.shed.cold_tank != asked.cold_tank { found.push(:tank_ruled_out(asked.cold_tank)) }
   if built.shed.room_heater != asked.room_heater {

@@ -1,12 +1,11 @@
 // What gets built from the farmer's choices. The morning, the drawing and the equipment list all
 // take a Plan, and a Plan can't hold a heater, a pump or a room heater that would overload the
 // cable.
+import ./cable { Budget }
 import ./choices { Cubicles, Field, Shed }
 import ./equipment {
   ColdTank, Head, Heater, HotTank, RoomHeater, Sink, Timer, lights_load, pump_load,
 }
-
-pub const volts = 230
 
 // These are built as she chose them, but for a cold tank or a room heater that's ruled out.
 pub data Fittings {
@@ -36,7 +35,9 @@ pub type Plan {
   // There's a hot tank just when there's a heater that needs one.
   claim (@hot_tank is not none) == (@heater is some(fitted) and not fitted.is_instant())
 
-// The rule, with every hookup at its full rating and all of the shed switched on.
+// The spec functions say what's ruled out without cable.stet, so as to check it. This is the
+// brief's rule. It counts every hookup at its full rating, the lights and any pump, but not the
+// room heater, which is judged afterwards.
 pub spec fn overloads(heater: Heater, cold_tank: ColdTank, field: Field) -> Bool {
   pump = if cold_tank == :no_tank { 0 } else { pump_load }
   field.hookups * field.hookup.amps * 230 + lights_load + pump + heater.load
@@ -84,70 +85,57 @@ pub fn Plan.new(asked: Shed, field: Field) -> Plan {
   claim result.shed.head == asked.head and result.shed.timer == asked.timer
   claim result.shed.sink == asked.sink
 
-  Shed { cubicles, head, timer, heater, hot_tank, cold_tank: wanted, sink, room_heater } = asked
-  cold_tank: ColdTank = if allows_tank(wanted, field) { wanted } else { :no_tank }
-  shares = budget(cold_tank, field)
-  watts_left = shares.spare() - (if shares.allows(heater) { heater.load } else { 0 })
+  Shed { cubicles, head, timer, heater, hot_tank, cold_tank, sink, room_heater } = asked
+  budget = Budget(field, cold_tank: cold_tank, heater: heater, room_heater: room_heater)
   shed = Fittings {
     cubicles,
     head,
     timer,
-    cold_tank,
+    cold_tank: if budget.pump.allows(cold_tank.load()) { cold_tank } else { :no_tank },
     sink,
-    room_heater: if room_heater.load <= watts_left { room_heater } else { :unheated },
+    room_heater: if budget.room_heater.allows(room_heater.load) { room_heater } else { :unheated },
   }
 
-  if not shares.allows(heater) { return Plan { shed, field, heater: none, hot_tank: none } }
+  if not budget.heater.allows(heater.load) {
+    return Plan { shed, field, heater: none, hot_tank: none }
+  }
 
   Plan { shed, field, heater, hot_tank: if heater.is_instant() { none } else { hot_tank } }
 }
 
-// How the cable is shared out before any heater is added, in watts.
-pub data Budget { cable: Int, hookups: Int, lights_and_pump: Int }
-
-fn budget(cold_tank: ColdTank, field: Field) -> Budget {
-  Budget {
-    cable: field.cable.amps * volts,
-    hookups: field.hookups * field.hookup.amps * volts,
-    lights_and_pump: lights_load + (if cold_tank == :no_tank { 0 } else { pump_load }),
-  }
+// This is the budget that her choices were judged by, since a part that's ruled out took nothing.
+pub fn Plan.budget(self) -> Budget {
+  Budget(@field, cold_tank: @shed.cold_tank, heater: @heater, room_heater: @shed.room_heater)
 }
 
-pub fn allows_tank(tank: ColdTank, field: Field) -> Bool {
-  claim result == (tank == :no_tank or not pump_overloads(field))
+// These three say whether a part would be built, if she chose it next.
 
-  tank == :no_tank or budget(tank, field).spare() >= 0
+pub fn Plan.allows_tank(self, tank: ColdTank) -> Bool {
+  claim result == (tank == :no_tank or not pump_overloads(@field))
+
+  @budget().pump.allows(tank.load())
 }
 
-// Whether it would fit beside just the hookups and the lights.
-pub fn fits_by_itself(room_heater: RoomHeater, field: Field) -> Bool {
-  room_heater.load <= budget(:no_tank, field).spare()
-}
-
-// This is negative if the cable is overloaded even without a heater.
-pub fn Budget.spare(self) -> Int { @cable - @hookups - @lights_and_pump }
-
-pub fn Budget.allows(self, heater: Heater) -> Bool { heater.load <= @spare() }
-
-pub fn Plan.budget(self) -> Budget { budget(@shed.cold_tank, @field) }
-
-// The watts on the cable with everything on.
-pub fn Plan.load(self) -> Int {
-  // If that's too much, it's nothing but the hookups and the lights.
-  claim result <= @field.cable.amps * 230
-    or result == @field.hookups * @field.hookup.amps * 230 + lights_load
-
-  shares = @budget()
-  shares.hookups + shares.lights_and_pump + (@heater?.load else 0) + @shed.room_heater.load
-}
-
-// The watts that everything else leaves, which is negative if the cable is overloaded.
-pub fn Plan.spare_for_room_heater(self) -> Int { @budget().spare() - (@heater?.load else 0) }
+pub fn Plan.allows_heater(self, heater: Heater) -> Bool { @budget().heater.allows(heater.load) }
 
 pub fn Plan.allows_room_heater(self, room_heater: RoomHeater) -> Bool {
   claim result == not room_heater_overloads(room_heater, @heater, @shed.cold_tank, @field)
 
-  room_heater == :unheated or room_heater.load <= @spare_for_room_heater()
+  @budget().room_heater.allows(room_heater.load)
+}
+
+// The watts on the cable with everything on.
+pub fn Plan.load(self) -> Int {
+  // Every part that's fitted is counted, so the budget can't hide an overload by leaving one out.
+  spec pump = if @shed.cold_tank == :no_tank { 0 } else { pump_load }
+  spec fitted = pump + (@heater?.load else 0) + @shed.room_heater.load
+  claim result == @field.hookups * @field.hookup.amps * 230 + lights_load + fitted
+
+  // If that's too much, it's nothing but the hookups and the lights.
+  claim result <= @field.cable.amps * 230
+    or result == @field.hookups * @field.hookup.amps * 230 + lights_load
+
+  @budget().load()
 }
 
 pub fn Plan.runs_room_heater(self) -> Bool {
@@ -158,12 +146,12 @@ pub fn Plan.runs_room_heater(self) -> Bool {
 pub fn Plan.is_overloaded(self) -> Bool {
   claim result == (@load() > @field.cable.amps * 230)
 
-  @budget().spare() < 0
+  @budget().excess() > 0
 }
 
 // The list of heaters greys out just those that a Plan would refuse.
 pub proof fn only_overloads_are_ruled_out(heater: Heater, plan: Plan) {
-  claim plan.budget().allows(heater) == not overloads(heater, plan.shed.cold_tank, plan.field)
+  claim plan.allows_heater(heater) == not overloads(heater, plan.shed.cold_tank, plan.field)
 }
 
 // The harm, put without the `load` column in case that's wrong: an electric heater never gives more

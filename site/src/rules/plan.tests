@@ -5,7 +5,7 @@ fn allowed(shed: Shed, field: Field) -> List<Heater> {
 }
 
 test "63 amps, less five 6 amp hookups and the lights, leaves 7,440 watts" {
-  expect Plan(Shed {}, Field {}).budget().spare() == 7440
+  expect Plan(Shed {}, Field {}).budget().heater.left == 7440
   expect allowed(Shed {}, Field {})
     == [:immersion_3, :immersion_6, :heat_pump, :instant_7, :gas_boiler, :gas_instant]
 }

@@ -1,11 +1,10 @@
 // The search for the cheapest shed that pleases everyone. It goes a shed at a time, cheapest first,
 // so that the page can draw in between.
+import ./cable { Budget }
 import ./choices { Field, Shed, cubicle_counts }
 import ./equipment { ColdTank, Head, Heater, HotTank }
 import ./outcome { Outcome, try_out }
-import ./plan {
-  Plan, allows_tank, fits_by_itself, overloads, pump_overloads, room_heater_overloads,
-}
+import ./plan { Plan, overloads, pump_overloads, room_heater_overloads }
 import ./shopping { total_price }
 
 pub data Finding { shed: Shed, verdict: Outcome }
@@ -56,9 +55,10 @@ fn fits(shed: Shed, field: Field) -> Bool {
   claim result == fits_whole(shed, field)
 
   built = Plan(shed, field)
-  allows_tank(shed.cold_tank, field)
+  fits_by_itself = Budget(field).room_heater.allows(shed.room_heater.load)
+  built.shed.cold_tank == shed.cold_tank
     and built.heater is not none
-    and (built.shed.room_heater == shed.room_heater or not fits_by_itself(shed.room_heater, field))
+    and (built.shed.room_heater == shed.room_heater or not fits_by_itself)
 }
 
 pub spec fn could_choose(shed: Shed, current: Shed, field: Field) -> Bool {

@@ -44,7 +44,7 @@ test "a heater is on the list just when the cable can carry it" (shed: Shed, fie
   built = Plan(shed, field)
   for heater in Heater.all {
     is_listed = equipment_list(built).any(item => item.name == heater.label)
-    expect is_listed == (heater == shed.heater and built.budget().allows(heater))
+    expect is_listed == (heater == shed.heater and built.allows_heater(heater))
   }
 }
 
