@@ -11,12 +11,6 @@ pub fn pounds_and_pence(pence: Int) -> Text { "{pounds(pence / 100)}.{(pence % 1
 
 pub fn amps(watts: Int) -> Text { "{(F64(watts) / F64(volts)).to_fixed(1)} A" }
 
-// What a part needs and what's left for it, in watts if they'd read the same in amps.
-pub fn shortfall(needed: Int, left: Int) -> (Text, Text) {
-  if amps(needed) != amps(left) { return (amps(needed), amps(left)) }
-  ("{needed.with_commas()} W", "{left.with_commas()} W")
-}
-
 pub fn bar(hundredths: Int) -> Text { "{hundredths / 100}.{(hundredths % 100).zero_pad(2)} bar" }
 
 // This rounds down, so that a lukewarm shower is never shown as a warm enough 37.

@@ -6,4 +6,3 @@ dl { display: grid; grid-template-columns: repeat(auto-fit, minmax(6.3rem, 1fr))
 dt { font-size: 0.75rem; font-weight: 400; color: var(--muted-foreground) }
 dd { margin: 0; font-size: 1.05rem; font-weight: 600; line-height: 1.2 }
 dd.is-bad { color: var(--hot) }
-.alert { margin: 0.25rem 0 0 }
