@@ -1,38 +1,54 @@
-// The choice of heater, and the cable that limits it.
+// The choices of heater and room heater, and the cable that limits them.
 import ../design
 import ../rules/cable { Budget }
 import ../rules/choices { Shed }
-import ../rules/equipment { Heater }
+import ../rules/equipment { Heater, RoomHeater }
+import ../rules/plan { Plan }
 import ../words { amps, pounds }
+import ./picker { Option, Picker, Tile }
 
 pub view Heaters() {
   <fieldset class="picker">
     <legend>"Heater"</legend>
     <CableMeter/>
     <div class="tiles heaters">
-      for heater in Heater.all { <HeaterTile heater={heater}/> }
+      for heater in Heater.all {
+        <Tile
+          name="heater"
+          title="Heater"
+          option={heater_option(heater, design.built)}
+          chosen={design.shed.heater}
+          hint_id="about-{heater.name}"
+          on.pick={design.set_shed(Shed { ..design.shed, heater: value })}
+        />
+      }
     </div>
   </fieldset>
 }
 
-view HeaterTile(heater: Heater) {
-  is_allowed = design.built.allows_heater(heater)
+pub view RoomHeaters() {
+  <Picker
+    name="room-heater"
+    title="Room heater"
+    note="For Easter and October"
+    options={RoomHeater.all.map(value => room_heater_option(value, design.built))}
+    chosen={design.shed.room_heater}
+    on.pick={design.set_shed(Shed { ..design.shed, room_heater: value })}
+  />
+}
 
-  <label class="tile" class.ruled-out={not is_allowed}>
-    <input
-      type="radio"
-      name="heater"
-      aria-label="Heater: {heater.label}"
-      aria-describedby="about-{heater.name}"
-      disabled={not is_allowed}
-      checked={design.built.heater == heater}
-      on.change={design.set_shed(Shed { ..design.shed, heater })}
-    />
-    <span>{heater.label}</span>
-    <small id="about-{heater.name}">
-      "{amps(heater.load)} · {if is_allowed { pounds(heater.price) } else { "ruled out" }}"
-    </small>
-  </label>
+fn heater_option(value: Heater, built: Plan) -> Option<Heater> {
+  rated_option(value, value.label, value.load, value.price, built.allows_heater(value))
+}
+
+fn room_heater_option(value: RoomHeater, built: Plan) -> Option<RoomHeater> {
+  if value == :unheated { return Option { value, label: value.label } }
+  rated_option(value, value.label, value.load, value.price, built.allows_room_heater(value))
+}
+
+fn rated_option<T>(take value: T, label: Str, watts: Int, price: Int, fits: Bool) -> Option<T> {
+  hint = "{amps(watts)} · {if fits { pounds(price) } else { "ruled out" }}"
+  Option { value, label, hint, is_ruled_out: not fits }
 }
 
 pub view CableMeter() {

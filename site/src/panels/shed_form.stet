@@ -1,10 +1,8 @@
 // What goes in the shed.
 import ../design
 import ../rules/choices { Cubicles, Shed, cubicle_counts }
-import ../rules/equipment { ColdTank, Head, HotTank, RoomHeater, Sink, Timer }
-import ../rules/plan { Plan }
-import ../words { amps, pounds }
-import ./heaters { Heaters }
+import ../rules/equipment { ColdTank, Head, HotTank, Sink, Timer }
+import ./heaters { Heaters, RoomHeaters }
 import ./picker { Option, Picker }
 
 pub view ShedForm() {
@@ -72,19 +70,5 @@ pub view ShedForm() {
     chosen={shed.sink}
     on.pick={design.set_shed(Shed { ..design.shed, sink: value })}
   />
-  <Picker
-    name="room-heater"
-    title="Room heater"
-    note="For Easter and October"
-    options={RoomHeater.all.map(value => room_heater_option(value, design.built))}
-    chosen={shed.room_heater}
-    on.pick={design.set_shed(Shed { ..design.shed, room_heater: value })}
-  />
-}
-
-fn room_heater_option(value: RoomHeater, built: Plan) -> Option<RoomHeater> {
-  if value == :unheated { return Option { value, label: value.label } }
-  is_ruled_out = not built.allows_room_heater(value)
-  hint = "{amps(value.load)} · {if is_ruled_out { "ruled out" } else { pounds(value.price) }}"
-  Option { value, label: value.label, hint, is_ruled_out }
+  <RoomHeaters/>
 }
