@@ -1,4 +1,5 @@
-import ./equipment { RoomHeater, Sink, Timer }
+import ./candidates { sheds_like }
+import ./equipment { ColdTank, Head, Heater, HotTank, RoomHeater, Sink, Timer }
 
 fn run(shed: Shed, field: Field) -> Finding? {
   var search = Search(shed, field)

@@ -1,8 +1,8 @@
 // The search for the best shed for her year. A dearer shed may be cheaper to own, so it tries them
 // all. It goes a shed at a time, so that the page can draw in between.
 import ./appraisal { Appraisal, appraise }
+import ./candidates { could_choose, sheds_to_try }
 import ./choices { Choices, Shed }
-import ./search { could_choose, sheds_to_try }
 
 pub data YearFinding { shed: Shed, appraisal: Appraisal }
 
