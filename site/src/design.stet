@@ -34,6 +34,10 @@ pub live field = @chosen.field
 pub live tariff = @chosen.tariff
 pub live year = @chosen.year
 
+// The tips and the cheapest shed depend on just these. The plan isn't enough to go by, since a
+// change may bring back a heater that it has ruled out.
+pub live shed_and_field = (@shed, @field)
+
 pub live built = Plan(@shed, @field)
 pub live faults = find_faults(@shed, @field)
 pub live moments = record(@built)

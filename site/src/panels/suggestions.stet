@@ -2,6 +2,7 @@
 import icons { Icon }
 import ../design
 import ../rules/advice { Change, Tip }
+import ../searches
 import ../tips
 import ../words { pounds }
 
@@ -41,9 +42,17 @@ pub view Suggestions() {
       <h2>
         if design.verdict.is_perfect() { "Could it be cheaper?" } else { "What would help most?" }
       </h2>
-      <button class="small" disabled={tips.find_cheapest.running} on.click={tips.find_cheapest()}>
+      <button
+        class="small"
+        disabled={searches.find_cheapest.running}
+        on.click={searches.find_cheapest()}
+      >
         <Icon name={icons.sparkles}/>
-        if tips.find_cheapest.running { "Trying sheds…" } else { "Find the cheapest that works" }
+        if searches.find_cheapest.running {
+          "Trying sheds…"
+        } else {
+          "Find the cheapest that works"
+        }
       </button>
     </header>
     <div class="tips">

@@ -5,7 +5,7 @@ import ../design
 import ../rules/choices { Pace, Season, party_sizes }
 import ../rules/entries { allowed_years, read_days, read_years }
 import ../rules/year { Row, Year, most_days, most_rows }
-import ../tips
+import ../searches
 import ./refusal { refuse }
 import ./year_figures { DayFigure, YearTotals, figure_columns, year_lines }
 
@@ -50,10 +50,10 @@ pub view YearForm() {
       <h2>"My year"</h2>
       <button
         class="small"
-        disabled={tips.find_best_for_year.running}
-        on.click={tips.find_best_for_year()}
+        disabled={searches.find_best_for_year.running}
+        on.click={searches.find_best_for_year()}
       >
-        if tips.find_best_for_year.running {
+        if searches.find_best_for_year.running {
           <span class="spinner"></span> "Trying every shed…"
         } else {
           <Icon name={icons.sparkles}/> "Find the best for my year"

@@ -1,10 +1,10 @@
-// The search for the cheapest shed that pleases everyone. It goes a shed at a time, cheapest first,
-// so that the page can draw in between.
+// The search for the cheapest shed that pleases everyone. It tries the cheapest first.
 import ./candidates { fits_whole, sheds_to_try }
 import ./choices { Field, Shed }
 import ./outcome { Outcome, try_out }
 import ./plan { Plan }
 import ./shopping { total_price }
+import ./stepwise { Stepwise }
 
 pub data Finding { shed: Shed, verdict: Outcome }
 
@@ -29,16 +29,18 @@ pub fn Search.new(current: Shed, field: Field) -> Search {
   }
 }
 
-pub fn Search.is_over(self) -> Bool {
-  @dearest_first.is_empty() or @best?.verdict.is_perfect() == true
-}
+pub Search is Stepwise {
+  fn is_over(self) -> Bool {
+    @dearest_first.is_empty() or @best?.verdict.is_perfect() == true
+  }
 
-pub fn Search.try_next(edit self) {
-  claim @field == old @field
+  fn try_next(edit self) {
+    claim @field == old @field
 
-  if @is_over() { return }
-  next = @dearest_first.pop() else return
-  verdict = try_out(Plan(next, @field))
-  if @best is some(best) and not verdict.beats(best.verdict) { return }
-  @best = Finding { shed: next, verdict }
+    if @is_over() { return }
+    next = @dearest_first.pop() else return
+    verdict = try_out(Plan(next, @field))
+    if @best is some(best) and not verdict.beats(best.verdict) { return }
+    @best = Finding { shed: next, verdict }
+  }
 }

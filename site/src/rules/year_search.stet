@@ -1,8 +1,9 @@
 // The search for the best shed for her year. A dearer shed may be cheaper to own, so it tries them
-// all. It goes a shed at a time, so that the page can draw in between.
+// all.
 import ./appraisal { Appraisal, appraise }
 import ./candidates { could_choose, sheds_to_try }
 import ./choices { Choices, Shed }
+import ./stepwise { Stepwise }
 
 pub data YearFinding { shed: Shed, appraisal: Appraisal }
 
@@ -45,25 +46,27 @@ pub fn YearSearch.new(design: Choices) -> YearSearch {
   YearSearch { design, untried: sheds_to_try(design.shed, design.field) }
 }
 
-pub fn YearSearch.is_over(self) -> Bool {
-  // By then no shed does better than the one that's found, and there's one unless none fits.
-  claim if result {
-    every shed: Shed {
-      if could_choose(shed, @design.shed, @design.field) {
-        @best is some(found) and not does_better(appraise_with(shed, @design), found.appraisal)
+pub YearSearch is Stepwise {
+  fn is_over(self) -> Bool {
+    // By then no shed does better than the one that's found, and there's one unless none fits.
+    claim if result {
+      every shed: Shed {
+        if could_choose(shed, @design.shed, @design.field) {
+          @best is some(found) and not does_better(appraise_with(shed, @design), found.appraisal)
+        }
       }
     }
+
+    @untried.is_empty()
   }
 
-  @untried.is_empty()
-}
+  fn try_next(edit self) {
+    claim @design == old @design
+    claim @untried.size == max(old @untried.size - 1, 0)
 
-pub fn YearSearch.try_next(edit self) {
-  claim @design == old @design
-  claim @untried.size == max(old @untried.size - 1, 0)
-
-  shed = @untried.pop() else return
-  appraisal = appraise_with(shed, @design)
-  if @best is some(best) and rank(best.appraisal) <= rank(appraisal) { return }
-  @best = YearFinding { shed, appraisal }
+    shed = @untried.pop() else return
+    appraisal = appraise_with(shed, @design)
+    if @best is some(best) and rank(best.appraisal) <= rank(appraisal) { return }
+    @best = YearFinding { shed, appraisal }
+  }
 }
