@@ -5,7 +5,7 @@ import ./rules/clock { time_of_day }
 import ./rules/faults { Fault }
 import ./rules/outcome { Outcome }
 import ./rules/plan { Plan }
-import ./rules/running_cost { Charge, total_pence }
+import ./rules/running_cost { Charge, total_pence, why_understated }
 import ./rules/shopping { equipment_list, total_price }
 import ./rules/year { Years }
 import ./words {
@@ -59,26 +59,17 @@ pub fn amount_used(charge: Charge) -> Text {
   }
 }
 
-// A shed that fails its campers uses less, and shouldn't look like a bargain for it.
 pub fn cost_warning(verdict: Outcome) -> Text? {
-  if verdict.count(:unserved) > 0 {
-    return "This is understated, since it leaves out the showers that hadn't been had by ten."
+  match try why_understated(verdict) {
+    :missed_showers =>
+      "This is understated, since it leaves out the showers that hadn't been had by ten."
+    :cool_water => "This is understated, since some of the water never gets properly hot."
+    :weak_showers => "This is understated, since the weak showers use less water."
   }
-
-  if verdict.first_lukewarm is not none {
-    return "This is understated, since some of the water never gets properly hot."
-  }
-
-  if verdict.count(:weak) > 0 {
-    return "This is understated, since the weak showers use less water."
-  }
-
-  none
 }
 
 pub fn day_cost(day: Day) -> Text {
-  pounds_and_pence(day.pence)
-    + (if cost_warning(day.verdict) is none { "" } else { " (understated)" })
+  pounds_and_pence(day.pence) + (if day.is_understated() { " (understated)" } else { "" })
 }
 
 // Each total's label, and then its figure.
@@ -94,7 +85,7 @@ pub fn year_totals(appraisal: Appraisal, years_kept: Years) -> List<(Text, Text)
 }
 
 pub fn year_warning(appraisal: Appraisal) -> Text? {
-  if appraisal.days.all(day => cost_warning(day.verdict) is none) { return none }
+  if not appraisal.is_understated() { return none }
   "Both costs are understated, since showers that are missed, lukewarm or weak use less."
 }
 

@@ -1,7 +1,6 @@
 import ./rules/choices { Cable, Field, Shed }
 import ./rules/equipment { Heater, RoomHeater }
-import ./rules/morning { Morning }
-import ./rules/outcome { outcome, try_out }
+import ./rules/outcome { try_out }
 
 // The first and the last are always asked.
 fn heater_questions(shed: Shed) -> List<Text> {
@@ -47,15 +46,3 @@ test "the summary gives the time of the first lukewarm shower" {
 }
 
 expect amount_used(Charge { label: "", meter: :lpg, used: 6382, pence: 0 }) == "6.4 kWh LPG"
-
-// A shower that's just good enough has half a bar, which is 70% of its flow, and is at 37 degrees.
-test "a cost that has no warning pays for a good shower for everyone" (shed: Shed, field: Field) {
-  set_time_limit(120s)
-  var end = Morning(Plan(shed, field))
-  while not end.is_over() { end.advance() }
-  if cost_warning(outcome(end)) is not none { return }
-
-  least_litres = end.campers.map(it => it.shower_minutes(shed.timer) * shed.head.flow * 7 / 10)
-  for at, camper in end.campers { expect camper.water >= least_litres[at] * 1000 }
-  expect end.hot_water.delivered >= least_litres.sum() * (37 - field.season.mains_degrees) * 4186
-}

@@ -3,7 +3,7 @@ import ./choices { Choices, pitches }
 import ./morning { run_to_ten }
 import ./outcome { Outcome, outcome, try_out }
 import ./plan { Plan }
-import ./running_cost { daily_charges, total_pence }
+import ./running_cost { daily_charges, total_pence, why_understated }
 import ./shopping { total_price }
 import ./year { Row }
 
@@ -13,6 +13,8 @@ pub data Day { row: Row, verdict: Outcome, pence: Int }
 pub fn Day.campers(self) -> Int { pitches * @row.party }
 
 pub fn Day.falls_short(self) -> Bool { @verdict.happy < @campers() }
+
+pub fn Day.is_understated(self) -> Bool { why_understated(@verdict) is not none }
 
 fn try_day(row: Row, design: Choices) -> Day {
   // These are the figures for that morning alone, in her shed and at her rates.
@@ -49,6 +51,8 @@ pub data Appraisal {
   price: Int,
   pence_to_own: Int,
 }
+
+pub fn Appraisal.is_understated(self) -> Bool { @days.any(day => day.is_understated()) }
 
 pub fn appraise(design: Choices) -> Appraisal {
   claim result.days.size == design.year.rows.size

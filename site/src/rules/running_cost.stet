@@ -3,6 +3,7 @@ import fields { Fields }
 import ./choices { Tariff }
 import ./equipment { Heater, lights_load, pump_load }
 import ./morning { Morning }
+import ./outcome { Outcome }
 
 const lit_hours = 6
 
@@ -103,6 +104,17 @@ spec fn pays_for(line: Charge, fitted: Heater?, joules: Int) -> Bool {
 }
 
 pub fn total_pence(charges: [Charge]) -> Int { charges.sum(line => line.pence) }
+
+pub type Understatement = missed_showers | cool_water | weak_showers
+
+// A shed that fails its campers uses less, and shouldn't look like a bargain for it. If there are
+// several reasons, this is the worst.
+pub fn why_understated(verdict: Outcome) -> Understatement? {
+  if verdict.count(:unserved) > 0 { return :missed_showers }
+  if verdict.first_lukewarm is not none { return :cool_water }
+  if verdict.count(:weak) > 0 { return :weak_showers }
+  none
+}
 
 fn heating(label: Str, heater: Heater, watt_hours: Int, tariff: Tariff) -> Charge {
   meter: Meter = if heater.burns_gas() { :lpg } else { :electricity }

@@ -1,6 +1,7 @@
 import ./choices { Field, Shed }
 import ./morning { record }
 import ./clock { last_tick }
+import ./outcome { outcome }
 import ./plan { Plan }
 
 // Five campers draw 300 litres here, and raising that by 25 degrees takes 8,721 Wh. With half as
@@ -45,4 +46,19 @@ test "a heater that's ruled out costs nothing" {
 test "half a penny goes up, and anything less goes down" {
   expect charges(Shed {}, Tariff { electricity: 5 }).last() == ("Lights and fan", 900, 5)
   expect charges(Shed {}, Tariff { electricity: 4.99 }).last() == ("Lights and fan", 900, 4)
+}
+
+// A shower that's just good enough has half a bar, which is 70% of its flow, and is at 37 degrees.
+test "a cost that isn't understated pays for a good shower for everyone" (
+  shed: Shed,
+  field: Field,
+) {
+  set_time_limit(120s)
+  var end = Morning(Plan(shed, field))
+  while not end.is_over() { end.advance() }
+  if why_understated(outcome(end)) is not none { return }
+
+  least_litres = end.campers.map(it => it.shower_minutes(shed.timer) * shed.head.flow * 7 / 10)
+  for at, camper in end.campers { expect camper.water >= least_litres[at] * 1000 }
+  expect end.hot_water.delivered >= least_litres.sum() * (37 - field.season.mains_degrees) * 4186
 }
