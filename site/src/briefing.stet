@@ -159,7 +159,7 @@ pub fn as_text(
 
   lines.extend(["Total: {pounds(total_price(built))}", "", "DAILY RUNNING COST"])
   for charge in charges {
-    lines.push("{charge.label}, {amount_used(charge)}: {pounds_and_pence(charge.pence)}")
+    lines.push("{charge.purpose.label}, {amount_used(charge)}: {pounds_and_pence(charge.pence)}")
   }
 
   lines.push("Total: {pounds_and_pence(total_pence(charges))}")

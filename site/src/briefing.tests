@@ -45,4 +45,4 @@ test "the summary gives the time of the first lukewarm shower" {
     == "None of the 5 campers gets a good shower. The first lukewarm one is at 7:21, and the longest wait is 10 min."
 }
 
-expect amount_used(Charge { label: "", meter: :lpg, used: 6382, pence: 0 }) == "6.4 kWh LPG"
+expect amount_used(Charge { purpose: :heating, meter: :lpg, used: 6382, pence: 0 }) == "6.4 kWh LPG"

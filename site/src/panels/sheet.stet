@@ -86,18 +86,18 @@ view Equipment() {
 
 view RunningCost() {
   live columns = [
-    column("label", "For", sortable: false, cell_class: "wrap"),
+    column("purpose", "For", sortable: false, cell_class: "wrap"),
     column("used", "Used", sortable: false),
     column("pence", "Cost", sortable: false),
   ]
-  live charges = data_table.table(design.charges, charge => charge.label, @columns)
+  live charges = data_table.table(design.charges, charge => charge.purpose.name, @columns)
 
   <div id="running-cost">
     <h3>"Daily running cost"</h3>
     <data_table.Table table={@charges} label="Daily running cost" cards={false}>
       view cell(charge, field) {
         match field {
-          "label" => "{charge.label}"
+          "purpose" => "{charge.purpose.label}"
           "used" => "{briefing.amount_used(charge)}"
           else => "{pounds_and_pence(charge.pence)}"
         }

@@ -35,7 +35,7 @@ pub proof fn each_row_goes_by_its_own_season(row: Row, design: Choices) {
   claim alone.shed.room_heater == bought
   claim if run_to_ten(alone) returns end {
     if daily_charges(end, design.tariff) returns charges {
-      charges.count(line => line.label == "Room heater")
+      charges.count(line => line.purpose == :room_heater)
         == (if bought != :unheated and row.season is :easter | :autumn { 1 } else { 0 })
     }
   }

@@ -13,10 +13,19 @@ const room_heater_hours = 4
 // The pump runs for as long as it would take to move the day's water at this many litres a minute.
 const usual_pump_flow = 15
 
+pub table Purpose | label: Str {
+  water           | "Water"
+  heating         | "Heating the water"
+  tank_leak       | "Keeping the tank hot"
+  pump            | "Pump"
+  room_heater     | "Room heater"
+  lights          | "Lights and fan"
+}
+
 pub type Meter = water | electricity | lpg
 
 // `used` is in litres or watt-hours, each of which is a thousandth of the unit that's priced.
-pub data Charge { label: Text, meter: Meter, used: Int, pence: Int }
+pub data Charge { purpose: Purpose, meter: Meter, used: Int, pence: Int }
 pub Charge is Fields
 
 // `end` is the site at ten o'clock. Heat is charged as it's used, since all of it has to be put
@@ -25,25 +34,25 @@ pub fn daily_charges(end: Morning, tariff: Tariff) -> List<Charge> {
   spec day = 100 + tariff.evening
 
   // The heat is paid for once, through the heater that's fitted, and so is what its tank leaks.
-  claim result.count(line => line.label == "Heating the water")
+  claim result.count(line => line.purpose == :heating)
     == (if end.plan.heater is none { 0 } else { 1 })
-  claim result.count(line => line.label == "Keeping the tank hot")
+  claim result.count(line => line.purpose == :tank_leak)
     == (if end.plan.hot_tank is none { 0 } else { 1 })
   claim every line in result {
-    match line.label {
-      "Heating the water" => pays_for(line, end.plan.heater, end.hot_water.delivered * day / 100)
-      "Keeping the tank hot" =>
+    match line.purpose {
+      :heating => pays_for(line, end.plan.heater, end.hot_water.delivered * day / 100)
+      :tank_leak =>
         end.plan.hot_tank is some(tank) and pays_for(line, end.plan.heater, tank.daily_loss * 3600)
-      "Water" =>
+      :water =>
         line.meter == :water and (line.used * 100_000 - end.water.drawn * day).abs() <= 50_000
-      "Room heater" =>
+      :room_heater =>
         line.meter == :electricity and line.used == end.plan.shed.room_heater.load * (10 - 6)
-      else => line.label is "Pump" | "Lights and fan" and line.meter == :electricity
+      :pump | :lights => line.meter == :electricity
     }
   }
 
   // A room heater is paid for once on each Easter and October day, and never in August.
-  claim result.count(line => line.label == "Room heater")
+  claim result.count(line => line.purpose == :room_heater)
     == (if end.plan.shed.room_heater == :unheated or end.plan.field.season == :summer {
       0
     } else {
@@ -52,7 +61,7 @@ pub fn daily_charges(end: Morning, tariff: Tariff) -> List<Charge> {
 
   // The water is paid for once, and every line is at her own rate, to the nearest penny. A half
   // goes up.
-  claim result.count(line => line.label == "Water") == 1
+  claim result.count(line => line.purpose == :water) == 1
   claim every line in result {
     rate = match line.meter {
       :water => tariff.water
@@ -71,26 +80,26 @@ pub fn daily_charges(end: Morning, tariff: Tariff) -> List<Charge> {
   litres = rounded(end.water.drawn * (100 + tariff.evening), 100 * 1000)
   heat = rounded(end.hot_water.delivered * (100 + tariff.evening), 100 * 3600)
 
-  var charges: List<Charge> = [charge("Water", :water, litres, tariff)]
+  var charges: List<Charge> = [charge(:water, :water, litres, tariff)]
   if end.plan.heater is some(heater) {
-    charges.push(heating("Heating the water", heater, heat, tariff))
+    charges.push(heating(:heating, heater, heat, tariff))
     if end.plan.hot_tank is some(tank) {
-      charges.push(heating("Keeping the tank hot", heater, tank.daily_loss, tariff))
+      charges.push(heating(:tank_leak, heater, tank.daily_loss, tariff))
     }
   }
 
   if end.plan.shed.has_pump() {
     charges.push(
-      charge("Pump", :electricity, rounded(litres * pump_load, usual_pump_flow * 60), tariff)
+      charge(:pump, :electricity, rounded(litres * pump_load, usual_pump_flow * 60), tariff)
     )
   }
 
   if end.plan.runs_room_heater() {
     watt_hours = end.plan.shed.room_heater.load * room_heater_hours
-    charges.push(charge("Room heater", :electricity, watt_hours, tariff))
+    charges.push(charge(:room_heater, :electricity, watt_hours, tariff))
   }
 
-  charges.push(charge("Lights and fan", :electricity, lights_load * lit_hours, tariff))
+  charges.push(charge(:lights, :electricity, lights_load * lit_hours, tariff))
 
   charges
 }
@@ -116,19 +125,19 @@ pub fn why_understated(verdict: Outcome) -> Understatement? {
   none
 }
 
-fn heating(label: Str, heater: Heater, watt_hours: Int, tariff: Tariff) -> Charge {
+fn heating(purpose: Purpose, heater: Heater, watt_hours: Int, tariff: Tariff) -> Charge {
   meter: Meter = if heater.burns_gas() { :lpg } else { :electricity }
-  charge(label, meter, rounded(watt_hours * 100, heater.efficiency), tariff)
+  charge(purpose, meter, rounded(watt_hours * 100, heater.efficiency), tariff)
 }
 
-fn charge(label: Str, meter: Meter, used: Int, tariff: Tariff) -> Charge {
+fn charge(purpose: Purpose, meter: Meter, used: Int, tariff: Tariff) -> Charge {
   rate = match meter {
     :water => tariff.water
     :electricity => tariff.electricity
     :lpg => tariff.lpg
   }
 
-  Charge { label, meter, used, pence: rounded(used * rate.units, 1000 * 100) }
+  Charge { purpose, meter, used, pence: rounded(used * rate.units, 1000 * 100) }
 }
 
 fn rounded(amount: Int, divisor: Int) -> Int { (amount + divisor / 2) / divisor }

@@ -8,7 +8,8 @@ import ./plan { Plan }
 // much again in the evening, that's 450 litres and 13,081 Wh.
 fn charges(shed: Shed, tariff: Tariff = Tariff {}) -> List<(Text, Int, Int)> {
   plan = Plan(Shed { ..shed, head: :eco }, Field { party: 1, pipe_flow: 30, pace: :lazy })
-  daily_charges(record(plan)[last_tick], tariff).map(line => (line.label, line.used, line.pence))
+  daily_charges(record(plan)[last_tick], tariff)
+    .map(line => (line.purpose.label, line.used, line.pence))
 }
 
 test "an immersion pays for all its heat as electricity, and for what the tank leaks" {
