@@ -5,12 +5,9 @@ import ./rules/clock { time_of_day }
 import ./rules/faults { Fault }
 import ./rules/outcome { Outcome }
 import ./rules/plan { Plan }
-import ./rules/running_cost { Charge, total_pence, why_understated }
-import ./rules/shopping { equipment_list, total_price }
+import ./rules/running_cost { Charge, why_understated }
 import ./rules/year { Years }
-import ./words {
-  amps, headline, kind_of_morning, lukewarm_time, minutes, out_of, pounds, pounds_and_pence,
-}
+import ./words { amps, headline, kind_of_morning, lukewarm_time, minutes, out_of, pounds_and_pence }
 
 pub fn site_summary(built: Plan) -> Text {
   field = built.field
@@ -89,7 +86,7 @@ pub fn year_warning(appraisal: Appraisal) -> Text? {
   "Both costs are understated, since showers that are missed, lukewarm or weak use less."
 }
 
-fn day_summary(day: Day) -> Text {
+pub fn day_summary(day: Day) -> Text {
   "{kind_of_morning(day.row)}, {day.row.days.with_noun("day", "days")}: "
     + "{out_of(day.verdict.happy, day.campers())} good showers, "
     + "first lukewarm {lukewarm_time(day.verdict).lower_ascii()}, "
@@ -138,40 +135,4 @@ pub fn questions(built: Plan) -> List<Text> {
   asked.push("Where does the waste water go, and how do I drain it all down for winter?")
 
   asked
-}
-
-pub fn as_text(
-  built: Plan,
-  faults: [Fault],
-  verdict: Outcome,
-  charges: [Charge],
-  appraisal: Appraisal,
-  years_kept: Years,
-) -> Text {
-  var lines: List<Text> = ["SHOWER BLOCK", site_summary(built), morning_summary(verdict)]
-  if not faults.is_empty() { lines.extend(["", "WHAT'S WRONG"]) }
-  for fault in faults { lines.push("- {fault_warning(fault, built)}") }
-
-  lines.extend(["", "EQUIPMENT (guide prices, without fitting)"])
-  for item in equipment_list(built) {
-    lines.push("{item.quantity} × {item.name} ({item.detail}): {pounds(item.price())}")
-  }
-
-  lines.extend(["Total: {pounds(total_price(built))}", "", "DAILY RUNNING COST"])
-  for charge in charges {
-    lines.push("{charge.purpose.label}, {amount_used(charge)}: {pounds_and_pence(charge.pence)}")
-  }
-
-  lines.push("Total: {pounds_and_pence(total_pence(charges))}")
-  if cost_warning(verdict) is some(warning) { lines.push(warning) }
-
-  lines.extend(["", "MY YEAR"])
-  for day in appraisal.days { lines.push("- {day_summary(day)}") }
-  for (label, figure) in year_totals(appraisal, years_kept) { lines.push("{label}: {figure}") }
-  if year_warning(appraisal) is some(warning) { lines.push(warning) }
-
-  lines.extend(["", "TO ASK"])
-  for question in questions(built) { lines.push("- {question}") }
-
-  lines.join("\n") + "\n"
 }

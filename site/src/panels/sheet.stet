@@ -9,25 +9,20 @@ import ../rules/entries { allowed_rate, allowed_percent, read_rate, read_percent
 import ../rules/running_cost { total_pence }
 import ../rules/shopping { equipment_list, total_price }
 import ../words { kind_of_morning, pounds, pounds_and_pence }
+import ./download { download_sheet }
 import ./refusal { refuse }
 import ./year_figures { DayFigure, YearTotals, figure_columns, year_lines }
 
 const evening_label = "Evening, % of morning"
-
-fn download() {
-  text = briefing.as_text(
-    design.built, design.faults, design.verdict, design.charges, design.appraisal,
-    design.year.years_kept,
-  )
-  Files.download(File([text], "shower-block.txt"))
-}
 
 pub view Sheet() {
   <section class="panel sheet">
     <header>
       <h2>"For the plumber"</h2>
       <button class="small" on.click={Window.print()}><Icon name={icons.printer}/>"Print"</button>
-      <button class="small" on.click={download()}><Icon name={icons.download}/>"Download"</button>
+      <button class="small" on.click={download_sheet()}>
+        <Icon name={icons.download}/>"Download"
+      </button>
     </header>
     <p id="site-summary">{briefing.site_summary(design.built)}</p>
     <p id="morning-summary">{briefing.morning_summary(design.verdict)}</p>
