@@ -10,6 +10,7 @@ import ./rules/outcome { outcome }
 import ./rules/plan { Plan }
 import ./rules/running_cost { daily_charges }
 import ./rules/year { Year }
+import ./tab_memory { tab_memory }
 
 // A link's design is open beside her own. While it is, it's the one that's shown and changed.
 data Designs { own: Choices, linked: Choices? }
@@ -19,13 +20,15 @@ fn Designs.showing(self, next: Choices) -> Designs {
 }
 
 live saved = storage.slot("shower-block", Choices {}, on.outside_change: follow_other_tab())
-live saved_link = storage.slot<Choices?>("shower-block-link", none, area: :tab)
+live link_slot = storage.slot<Choices?>("shower-block-link", none, area: :tab)
+live link = tab_memory(@link_slot)
 
 // This is a copy of what's saved, so that the page goes on working in a browser that won't save.
-var designs = Designs { own: @saved.value, linked: @saved_link.value }
+var own = @saved.value
 var history = undo.History<Designs>.new()
 var was_sliding = false
 
+live designs = Designs { own: @own, linked: @link.value }
 pub live chosen = @designs.linked else @designs.own
 pub live is_linked = @designs.linked is not none
 
@@ -94,25 +97,15 @@ fn step_to(next: Designs) {
 }
 
 fn show(next: Designs) {
-  if next.own != @designs.own { @saved.set(next.own) }
-  if next.linked != @designs.linked { @saved_link.set(next.linked) }
+  if next.own != @own { @saved.set(next.own) }
+  if next.linked != @link.value { @link.set(next.linked) }
   @was_sliding = false
-  @designs = next
+  @own = next.own
 }
 
 // Another tab has saved. The history goes, or Undo would erase that tab's work.
 fn follow_other_tab() {
-  @designs.own = @saved.value
+  @own = @saved.value
   @was_sliding = false
   @history.clear()
-}
-
-// Back or Forward can bring this page back as it was left, after another page in the tab has saved
-// its own link. A reload has to find the one that's on show.
-task save_link_on_return {
-  loop {
-    await Window.wait_for(["pageshow"])
-    @saved_link.read_again()
-    if @saved_link.value != @designs.linked { @saved_link.set(@designs.linked) }
-  }
 }

@@ -1,29 +1,21 @@
 // A section that folds away. It stays open over a reload, since the browser can't put the reader
 // back where they were on a page that has grown shorter.
+import browser
 import storage
+import ../tab_memory { tab_memory }
 
 pub view Fold(name: Str, title: Str, children: view()) {
-  live saved = storage.slot("open-{name}", false, area: :tab, shows_notice: false)
+  live slot = storage.slot("open-{name}", false, area: :tab, shows_notice: false)
+  live is_open = tab_memory(@slot)
 
-  // After this the browser does the folding, so that it works even if nothing can be saved.
-  var begins_open = @saved.value
-  var is_open = @saved.value
-
-  fn toggle() {
-    @is_open = not @is_open
-    @saved.set(@is_open)
+  // The browser does the folding, and this keeps up with it.
+  fn follow(handle: EventHandle) {
+    toggle = browser.event_of(handle)?.as<ToggleEvent>() else return
+    @is_open.set(toggle.new_state == "open")
   }
 
-  // Back or Forward can bring this page back as it was left, after another has folded its own.
-  task save_on_return {
-    loop {
-      await Window.wait_for(["pageshow"])
-      @saved.set(@is_open)
-    }
-  }
-
-  <details class="panel screen-only" open={@begins_open}>
-    <summary on.click={toggle()}>{title}</summary>
+  <details class="panel screen-only" open={@is_open.value} on.toggle={follow(event.handle)}>
+    <summary>{title}</summary>
     children()
   </details>
 }
