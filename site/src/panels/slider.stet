@@ -5,7 +5,10 @@ import browser
 // A finger that stays within this many pixels of where it landed is tapping.
 const tap_reach = 8.0
 
-type Finger = lifted | landed(x: F64, y: F64, held: Int?) | sliding | scrolling
+// A finger has `landed` until it moves far enough to show whether it's sliding or scrolling.
+// Meanwhile `held_back` is the value that the browser's slider has jumped to, if any, which is only
+// set if the touch turns out to be a tap.
+type Finger = lifted | landed(x: F64, y: F64, held_back: Int?) | sliding | scrolling
 
 fn landing(event: TouchEvent) -> Finger {
   // A touch can't be cancelled if it's the one that stops a gliding page.
@@ -36,9 +39,19 @@ pub view Slider(amount: Int, on.set: Int, ...input) {
   }
 
   fn lift() {
-    if @finger is :landed(_, _, some(held)) { on.set(held) }
+    if @finger is :landed(_, _, some(held_back)) { on.set(held_back) }
     @finger = :lifted
   }
+
+  // The browser cancels the pointer when it takes the finger to scroll with. The finger is still
+  // down, and is ignored until its touch ends. With no finger down, nothing would end that.
+  fn yield_to_scrolling() {
+    if @finger != :lifted { @finger = :scrolling }
+  }
+
+  // A touch is cancelled when something interrupts it, such as a call. No "touchend" will come, so
+  // the finger counts as lifted, but not as a tap.
+  fn abandon() { @finger = :lifted }
 
   <input
     ...
@@ -47,8 +60,8 @@ pub view Slider(amount: Int, on.set: Int, ...input) {
     on.input={offer(value)}
     on.touchstart={@finger = landing(touch_event(event.handle) else return)}
     on.touchmove={@finger = @finger.after_move(touch_event(event.handle) else return)}
-    on.pointercancel={if @finger != :lifted { @finger = :scrolling }}
+    on.pointercancel={yield_to_scrolling()}
     on.touchend={lift()}
-    on.touchcancel={@finger = :lifted}
+    on.touchcancel={abandon()}
   />
 }
